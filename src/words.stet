@@ -1,0 +1,60 @@
+// Splits text into words. Cards and searches both go through here, so they always agree.
+//
+// A published index holds these words, so a change here needs a new `generation.format_mark`.
+import unicode
+
+// Calls `handle` with each word of `text` in order, in lower case and without accents. A word is a
+// run of letters and digits, in any script.
+pub fn for_each(text: Str, handle: fn(Str)) {
+  var word = ""
+  for char in text.chars {
+    if is_in_word(char) {
+      word.push_char(char.lower_ascii())
+    } else if not is_invisible(char) {
+      finish(edit word, handle)
+    }
+  }
+
+  finish(edit word, handle)
+}
+
+pub fn split(text: Str) -> List<Text> {
+  var words = List<Text>()
+  for_each(text, word => words.push(word))
+  words
+}
+
+fn finish(edit word: Text, handle: fn(Str)) {
+  if not word.is_ascii() { word = fold(word) }
+  if not word.is_empty() { handle(word) }
+  word.clear()
+}
+
+fn is_in_word(char: Char) -> Bool {
+  if Int(char) < 0x80 { return char is 'a'..='z' | 'A'..='Z' | '0'..='9' }
+  if char == modifier_apostrophe or is_invisible(char) { return false }
+
+  unicode.is_letter(char)
+    or unicode.is_digit(char)
+    or unicode.category(char) is :nonspacing_mark | :spacing_mark
+    or char is '₀'..='₉'  // as in CO₂
+}
+
+// Unicode calls this a letter, but it looks like any other apostrophe.
+const modifier_apostrophe: Char = '\u{2bc}'
+const zero_width_space: Char = '\u{200b}'
+
+// Text that's pasted from a PDF or a web page often has soft hyphens and the like inside its words.
+fn is_invisible(char: Char) -> Bool {
+  Int(char) >= 0x80 and char != zero_width_space and unicode.is_default_ignorable(char)
+}
+
+// Takes ligatures and accented letters apart, and drops the case and the accents.
+fn fold(word: Str) -> Text {
+  var folded = ""
+  for char in unicode.fold_full(unicode.nfkd(word)).chars {
+    if char is not '\u{300}'..='\u{36f}' { folded.push_char(char) }
+  }
+
+  folded
+}
