@@ -1,0 +1,62 @@
+// Evidence cards, and the changes that a coach can make to a collection of them.
+
+// The name that the coach gives a card, such as hansen-2023.
+pub type Id = Text where is_id(it)
+
+fn is_id(text: Str) -> Bool {
+  not text.is_empty() and not text.starts_with("-") and text.bytes.all(byte => is_id_byte(byte))
+}
+
+fn is_id_byte(byte: u8) -> Bool { byte is 'a'..='z' | 'A'..='Z' | '0'..='9' | '-' | '_' | '.' }
+
+pub data Card { id: Id, summary: Text, citation: Text, passage: Text }
+
+pub type Change = add(Card) | replace(Card) | delete(Id)
+pub type Refusal = already_exists(Id) | no_such_card(Id)
+
+pub type Collection { pub readonly by_id: Map<Text, Card> = Map() }
+  claim every id, card in @by_id { card.id == id }
+
+pub fn Collection.new() -> Collection { Collection {} }
+
+pub fn Collection.apply(edit self, take change: Change) fails Refusal {
+  // An add never overwrites a card, and a mistyped id is never passed over.
+  claim succeeds == match old change {
+    :add(card) => not (old @by_id).has(card.id)
+    :replace(card) => (old @by_id).has(card.id)
+    :delete(id) => (old @by_id).has(id)
+  }
+
+  claim if fails { identical(self, old self) }
+
+  // A change does what it says to its own card, and nothing to any other.
+  claim if succeeds {
+    every id: Text {
+      @by_id.get(id) == match old change {
+        :add(card) | :replace(card) if card.id == id => card
+        :delete(deleted) if deleted == id => none
+        else => (old @by_id).get(id)
+      }
+    }
+  }
+
+  match take change {
+    :add(card) => {
+      if @by_id.has(card.id) { fail Refusal.already_exists(card.id) }
+      @by_id[copy card.id] = card
+    }
+    :replace(card) => {
+      if not @by_id.has(card.id) { fail Refusal.no_such_card(card.id) }
+      @by_id[copy card.id] = card
+    }
+    :delete(id) => _ = @by_id.swap_remove(id) else fail Refusal.no_such_card(id)
+  }
+}
+
+// The ids in the order that a generation keeps its cards in, whatever order they were added in.
+pub fn Collection.sorted_ids(self) -> List<Text> {
+  claim every id: Text { result.has(id) == @by_id.has(id) }
+  claim every at in 1..result.size { result[at - 1] < result[at] }
+
+  @by_id.keys().sorted()
+}
