@@ -1,0 +1,67 @@
+const body = "summary: s\ncitation: c\n> p\n"
+
+// Returns the changes of each `publish`.
+fn read_all(text: [u8]) -> List<List<Change>> {
+  var reader = Reader.new(), batches = List<List<Change>>()
+  for line in text.split('\n') {
+    if reader.read_line(line) is some(steps) { batches.push(steps.map(step => step.change)) }
+  }
+
+  reader.finish()
+  batches
+}
+
+fn expect_mistake(text: [u8], line_number: Int, problem: Problem) {
+  _ = read_all(text) catch mistake {
+    expect mistake == Mistake { line_number, problem }
+    return
+  }
+
+  panic("the text was accepted")
+}
+
+test "each publish hands over the changes since the last" {
+  a = Card { id: "a", summary: "s", citation: "c", passage: "p" }
+  expect read_all("# Week 1\nadd a\n{body}\ndelete b\npublish\nreplace a\n{body}publish\npublish")
+    == [[:add(a), :delete("b")], [:replace(a)], []]
+}
+
+test "a passage keeps its lines, even those that look like commands" {
+  passage = "publish\n\n  delete a\n> # quoted"
+  expect read_all("add a\n>publish\n>\n>   delete a\n> > # quoted\ncitation: c\nsummary:s\npublish")
+    == [[:add(Card { id: "a", summary: "s", citation: "c", passage })]]
+}
+
+test "each mistake names its line" {
+  expect_mistake(['\n', 0xff], 2, :not_utf8)
+  expect_mistake("add a\n> \u{1b}[2J", 2, :control_character)
+  expect_mistake(each("add", "remove a", "publish now", "a stray line"), 1, :unknown_line)
+  expect_mistake("delete a b", 1, :bad_id)
+  expect_mistake("add a\n{body}delete b\n> p", 6, :outside_card)
+  expect_mistake("add a\n{body}{each("summary", "citation")}: again", 5, :repeated_field)
+  expect_mistake("add a\nsummary:\ncitation: c\n> p\npublish", 1, :no_summary)
+  expect_mistake("add a\nsummary: s\n> p\ndelete b", 1, :no_citation)
+  expect_mistake("add a\nsummary: s\ncitation: c\n>\n>\npublish", 1, :no_passage)
+  expect_mistake("publish\n{each("add a", "delete a\nadd b")}", 2, :never_published)
+}
+
+test "input that's cut short anywhere hands over nothing" {
+  text = "add a\n{body}delete b\npublish"
+  var reader = Reader.new()
+  for line in text.bytes[..each(0..text.size)].split('\n') {
+    expect (reader.read_line(line) catch _ { return }) is none
+  }
+}
+
+test "a card that was accepted is printed as lines that read back the same" (
+  summary: Text,
+  lines: List<Text>,
+) {
+  passage = lines.map(line => ">{line}\n").join("")
+  batches = read_all("add a\nsummary: s{summary}\ncitation: c\n> p\n{passage}publish") catch _ {
+    return
+  }
+
+  [[:add(card)]] = batches else return
+  expect read_all("add a\n{card_lines(card)}publish") == batches
+}
