@@ -53,10 +53,20 @@ pub fn Collection.apply(edit self, take change: Change) fails Refusal {
   }
 }
 
-// The ids in the order that a generation keeps its cards in, whatever order they were added in.
-pub fn Collection.sorted_ids(self) -> List<Text> {
-  claim every id: Text { result.has(id) == @by_id.has(id) }
-  claim every at in 1..result.size { result[at - 1] < result[at] }
+// The cards in the order that a generation keeps them in.
+pub fn Collection.sorted_cards(self) -> List<Card> {
+  claim every card: Card { result.has(card) == (@by_id.get(card.id) == card) }
+  claim result.strictly_sorted((a, b) => a.id < b.id)
 
-  @by_id.keys().sorted()
+  @by_id.keys().sorted().map(id => copy @by_id[id])
+}
+
+// A generation's index is built from `sorted_cards` alone, and that doesn't depend on which cards
+// were once there, or on the order that they came in.
+pub proof fn history_leaves_no_trace(edited: Collection, fresh: Collection) {
+  require edited.by_id == fresh.by_id
+
+  claim edited.sorted_cards() == fresh.sorted_cards()
+
+  same_members_sorted(edited.sorted_cards(), fresh.sorted_cards(), (a, b) => a.id < b.id)
 }

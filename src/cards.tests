@@ -6,9 +6,7 @@ test "cards are added, replaced and deleted" {
   collection.apply(:replace(card("b", "new")))
   collection.apply(:delete("c"))
 
-  expect collection.sorted_ids() == ["a", "b"]
-  expect collection.by_id.get("a") == card("a", "old")
-  expect collection.by_id.get("b") == card("b", "new")
+  expect collection.sorted_cards() == [card("a", "old"), card("b", "new")]
 }
 
 test "a change to the wrong id is refused" {

@@ -3,30 +3,25 @@
 // A published index holds these words, so a change here needs a new `generation.format_mark`.
 import unicode
 
-// Calls `handle` with each word of `text` in order, in lower case and without accents. A word is a
-// run of letters and digits, in any script.
-pub fn for_each(text: Str, handle: fn(Str)) {
-  var word = ""
+// The words of `text` in order, in lower case and without accents. A word is a run of letters and
+// digits, in any script.
+pub fn split(text: Str) -> List<Text> {
+  var words = List<Text>(), word = ""
   for char in text.chars {
     if is_in_word(char) {
       word.push_char(char.lower_ascii())
     } else if not is_invisible(char) {
-      finish(edit word, handle)
+      move_word(edit word, edit words)
     }
   }
 
-  finish(edit word, handle)
-}
-
-pub fn split(text: Str) -> List<Text> {
-  var words = List<Text>()
-  for_each(text, word => words.push(word))
+  move_word(edit word, edit words)
   words
 }
 
-fn finish(edit word: Text, handle: fn(Str)) {
+fn move_word(edit word: Text, edit words: List<Text>) {
   if not word.is_ascii() { word = fold(word) }
-  if not word.is_empty() { handle(word) }
+  if not word.is_empty() { words.push(word) }
   word.clear()
 }
 
