@@ -1,0 +1,56 @@
+import ./cards { Card }
+import ./corpus
+import ./index
+import ./words
+
+fn search(passages: [Str], terms: [Str], needs: Needs = :any_term) -> List<Hit> {
+  built =
+    corpus.build(passages.map(passage => Card { id: "x", summary: "", citation: "", passage }))
+  matches = terms.map(term => {
+    built.spans.count_by_card(index.find_phrase(built.index.positions, words.split(term)))
+  })
+
+  rank(built.spans, matches, needs)
+}
+
+fn order(hits: [Hit]) -> List<Size> { hits.map(hit => hit.card) }
+
+test "a score that was worked out by hand" {
+  // ln(1 + 1.5 / 1.5) * 2 * 2.2 / (2 + 1.2 * (0.25 + 0.75 * 3 / 2))
+  expect search(["ice ice age", "sun"], ["ice"]).map(hit => hit.score.to_fixed(4)) == ["0.8356"]
+}
+
+test "a rare word counts for more" {
+  expect order(search(["war x", "war y", "famine z"], ["war", "famine"])) == [2, 0, 1]
+}
+
+test "repeated matches count for more" {
+  expect order(search(["war x y", "war war war", "war war x"], ["war"])) == [1, 2, 0]
+}
+
+test "a match counts for more in a short card" {
+  expect order(search(["war x y z", "war"], ["war"])) == [1, 0]
+}
+
+test "a tie goes to the earlier card, whichever term found it" {
+  expect order(search(["war", "peace"], ["peace", "war"])) == [0, 1]
+}
+
+test "a search can need every term" {
+  passages = ["war", "war and peace", "peace", "neither"]
+  expect order(search(passages, ["war", "peace"])) == [1, 0, 2]
+  expect order(search(passages, ["war", "peace"], :every_term)) == [1]
+}
+
+test "no cards give no hits" { expect search([], ["war"]).is_empty() }
+
+test "at any size, a match is worth something, and more if it's rarer" (fewer: u32, others: u32) {
+  having = Int(fewer) + 1
+  card_count = having + 1 + others
+  expect rarity(having, card_count) > rarity(having + 1, card_count) > 0.0
+}
+
+test "one more match always adds to a score" (count: u16, length: u16, average: u8) {
+  relative_length = F64(length) / (F64(average) + 1.0)
+  expect strength(Int(count) + 2, relative_length) > strength(Int(count) + 1, relative_length) > 0.0
+}
