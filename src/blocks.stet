@@ -1,0 +1,57 @@
+// A file of values that's written once, and read a value at a time.
+//
+//     mark | block | block | … | root block | root's size (8 bytes) | root's checksum (4 bytes)
+//
+// Whatever points to a block also holds its checksum, so every byte is checked before it's used.
+import bytes { Bytes }
+import crc
+import io
+
+const footer_size = 12
+
+pub data Location { at: Size, size: Size, checksum: u32 }
+
+// The file isn't as it was written, or is in some other format.
+pub data Damaged {}
+
+pub type Writer { contents: List<u8> }
+
+// `mark` names the format.
+pub fn Writer.new(mark: Str) -> Writer { Writer { contents: copy mark.bytes } }
+
+pub fn Writer.put<T: Bytes<bytes.Anywhere>>(edit self, value: T) -> Location {
+  block = bytes.encode(value)
+  location = Location { at: @contents.size, size: block.size, checksum: crc.crc32c(0, block) }
+  @contents.extend(block)
+  location
+}
+
+// Returns the whole file. A reader starts from `root`, which should lead to all the other blocks.
+pub fn Writer.finish<T: Bytes<bytes.Anywhere>>(take self, root: T) -> List<u8> {
+  location = @put(root)
+  @contents.put_le64(u64(location.size))
+  @contents.put_le32(location.checksum)
+  take @contents
+}
+
+pub type Reader { file: io.File, size: Size, pub readonly root: Location }
+
+pub fn Reader.open(take file: io.File, mark: Str) -> Reader {
+  size = file.size()
+  footer_at = size - footer_size
+  if footer_at < mark.size or file.read_exact(0, mark.size) != mark.bytes { fail Damaged {} }
+
+  footer = file.read_exact(footer_at, footer_size) else fail Damaged {}
+  root_size = Size.of(footer.load_le64(0)) else fail Damaged {}
+  at = Size.of(footer_at - root_size) else fail Damaged {}
+  Reader { file, size, root: Location { at, size: root_size, checksum: footer.load_le32(8) } }
+}
+
+pub fn Reader.get<T: Bytes<bytes.Anywhere> + Owned>(self, location: Location) -> T {
+  if location.size > @size - location.at { fail Damaged {} }
+
+  block = @file.read_exact(location.at, location.size) else fail Damaged {}
+  if crc.crc32c(0, block) != location.checksum { fail Damaged {} }
+
+  bytes.try_decode<T>(block) else fail Damaged {}
+}
