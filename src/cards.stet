@@ -1,4 +1,5 @@
 // Evidence cards, and the changes that a coach can make to a collection of them.
+import bytes { Bytes }
 
 // The name that the coach gives a card, such as hansen-2023.
 pub type Id = Text where is_id(it)
@@ -10,6 +11,7 @@ fn is_id(text: Str) -> Bool {
 fn is_id_byte(byte: u8) -> Bool { byte is 'a'..='z' | 'A'..='Z' | '0'..='9' | '-' | '_' | '.' }
 
 pub data Card { id: Id, summary: Text, citation: Text, passage: Text }
+pub Card is Bytes { is_saved = true }
 
 pub type Change = add(Card) | replace(Card) | delete(Id)
 pub type Refusal = already_exists(Id) | no_such_card(Id)

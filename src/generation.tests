@@ -1,0 +1,48 @@
+import io
+import system { FakeDisk }
+
+with Fs, Disk, FileInfo, FileControl = FakeDisk.new()
+
+const sample: List<Card> = [
+  Card { id: "a", summary: "Ice melts", citation: "Ng 2020", passage: "Thin ice" },
+  Card { id: "b", summary: "Seas rise", citation: "Ng 2021", passage: "Wet\nfeet" },
+]
+
+fn open_bytes(contents: [u8]) -> Generation {
+  Fs.files["file"] = contents
+  Generation.open(io.open("file"))
+}
+
+test "cards and positions read back" {
+  opened = open_bytes(encode(7, sample))
+  expect opened.number() == 7
+  expect opened.find_card("b") == sample[1] and opened.find_card("c") is none
+  expect opened.card_numbered(0) == sample[0]
+  expect opened.positions_of(["ice", "ng", "sun", "ice"])
+    == Map.of_pairs<Text, List<Size>>([("ice", [0, 7]), ("ng", [3, 12])])
+}
+
+test "any cards, and their whole index, read back" (cards: List<Card>) {
+  var collection = Collection.new()
+  for card in cards {
+    if not collection.by_id.has(card.id) { collection.apply(:add(card)) }
+  }
+
+  built = corpus.build(collection.sorted_cards())
+  opened = open_bytes(encode(1, collection.sorted_cards()))
+  expect opened.collection().by_id == collection.by_id
+  expect opened.spans() == built.spans
+  expect opened.positions_of(built.index.positions.keys()) == built.index.positions
+}
+
+fn read_everything(contents: [u8]) {
+  opened = open_bytes(contents)
+  _ = opened.collection()
+  _ = opened.positions_of(corpus.build(sample).index.positions.keys())
+}
+
+test "damage to any byte is noticed by whatever reads it" {
+  var contents = encode(1, sample)
+  contents[each(0..contents.size)] ^= 1
+  expect read_everything(contents) fails Damaged {}
+}
