@@ -5,16 +5,29 @@ import io
 import system
 import ./blocks
 import ./cards
+import ./ranking
 import ./script
+import ./search
 import ./store
 
 // Keeps debate evidence cards in the folder STORE, and searches them.
 type Command =
-  // add, replace, delete and publish, as FILE or standard input says
-  | change(store: cli.File, file: cli.File?)
+  | change(store: cli.File, file: cli.File?)  // make and publish the changes in FILE or the input
+  | search(store: cli.File, terms: Terms, Search)  // rank the cards that have a word or a phrase
   | status(store: cli.File)  // describe the published generation
 
+data Search {
+  all: Bool,          // only cards that have every term
+  limit: Limit = 10,  // show at most N cards
+}
+
+type Terms = List<Text> where not it.is_empty()
+type Limit = Int where it >= 1
+
 Command is cli.Cli { change as "edit" }
+Search is cli.Cli { limit as "-n --limit" }
+
+type BadRequest = no_words(term: Text)
 
 fn edit_store(folder: Path, input: Path?) {
   var reader = script.Reader.new()
@@ -30,6 +43,20 @@ fn edit_store(folder: Path, input: Path?) {
   reader.finish()
 }
 
+fn print_search(folder: Path, texts: [Text], options: Search) {
+  terms = texts.map(text => search.parse_term(text) else fail BadRequest.no_words(text))
+  needs: ranking.Needs = if options.all { :every_term } else { :any_term }
+  results = search.run(store.open(folder), terms, needs, options.limit)
+
+  for place, found in results.best {
+    Console.print("{place + 1}. {found.card.id} (score {found.score.to_fixed(4)})")
+    Console.print("   {found.card.summary}")
+    Console.print("   {found.card.citation}")
+  }
+
+  Console.print("{results.best.size} of {results.match_count.with_noun("match", "matches")}")
+}
+
 fn print_status(folder: Path) {
   latest = store.open(folder)
   card_count = latest.spans().card_count().with_noun("card", "cards")
@@ -40,6 +67,7 @@ fn print_status(folder: Path) {
 fn run(command: Command) {
   match command {
     :change(folder, file) => edit_store(folder.path(), file?.path())
+    :search(folder, terms, options) => print_search(folder.path(), terms, options)
     :status(folder) => print_status(folder.path())
   }
 }
@@ -59,6 +87,7 @@ fn main() -> u8 {
   command = cli.read<Command>("cards") catch e { return cli.report(e) }
   run(command) catch failure {
     return match failure {
+      BadRequest(:no_words(term)) => report(2, "the term '{term}' has no words in it")
       script.Mistake(e) => report(1, "line {e.line_number}: {e.problem.message}")
       store.Refused(e) => report(1, "line {e.line_number}: {describe(e.refusal)}")
       store.NothingPublished(_) => report(1, "nothing has been published in that store")

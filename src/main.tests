@@ -81,3 +81,62 @@ test "a missing store or file, and a wrong command line" with scenarios {
     expect run_command("--help").stdout.contains("usage")
   })
 }
+
+// The ids that a search prints, in order.
+fn found(arguments: Str) -> List<Text> {
+  result = run_command("search s {arguments}")
+  expect result.exit_code == 0
+  result.stdout.lines().filter_map(line => if line.contains("(score") {
+    line.words().get(1).map(id => copy id)
+  } else {
+    none
+  })
+}
+
+test "a search prints the best cards first, and how many match" with scenarios {
+  with_store(() => {
+    expect run_command("search s melts trade") == printed("""
+      1. ice (score 1.3221)
+         About ice
+         Ng 2020
+      2. war (score 0.9530)
+         About war
+         Ng 2020
+      2 of 2 matches
+
+      """)
+    expect run_command("search s melts trade -n 1").stdout.ends_with("Ng 2020\n1 of 2 matches\n")
+    expect run_command("search s fog") == printed("0 of 0 matches\n")
+  })
+}
+
+test "an argument with several words is a phrase" with scenarios {
+  with_store(() => {
+    expect found("sea level") == ["sea", "war", "ice"]
+    expect found(each(`"sea level"`, "SEA-LEVEL")) == ["sea", "war"]
+    expect found(each(`"level sea"`, `"sea rises"`)).is_empty()
+  })
+}
+
+test "a phrase is found in any field, but doesn't cross fields or cards" with scenarios {
+  with_store(() => {
+    expect found("about-war") == ["war"]
+    expect found("ng-2020").size == 3
+    expect found("war-ng 2020-sea fast-about").is_empty()
+  })
+}
+
+test "--all needs every term, and a repeated term counts once" with scenarios {
+  with_store(() => {
+    expect found("--all sea-level war") == ["war"]
+    expect found("--all sea fog").is_empty()
+    expect run_command("search s war sea War") == run_command("search s sea war")
+  })
+}
+
+test "a search needs words, and room for a result" with scenarios {
+  with_store(() => {
+    expect run_command("search s sea ?") == failed(2, "the term '?' has no words in it")
+    expect run_command(each("search s", "search s sea -n 0")).exit_code == 2
+  })
+}

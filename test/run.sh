@@ -26,3 +26,7 @@ END
 
 expect_output 'published generation 1: 2 cards' edit evidence week1.txt
 expect_output 'generation 1: 2 cards, 37 words' status evidence
+expect_output '1. seas (score 0.6856)
+   Warming floods coastal cities
+   Okafor, Coastal Review, 2024
+1 of 1 match' search evidence "sea level"
