@@ -14,6 +14,8 @@ import ./store
 type Command =
   | change(store: cli.File, file: cli.File?)  // make and publish the changes in FILE or the input
   | search(store: cli.File, terms: Terms, Search)  // rank the cards that have a word or a phrase
+  | show(store: cli.File, id: Text)  // print a card
+  | export(store: cli.File)  // print every card, as changes that fill a new store
   | status(store: cli.File)  // describe the published generation
 
 data Search {
@@ -27,7 +29,7 @@ type Limit = Int where it >= 1
 Command is cli.Cli { change as "edit" }
 Search is cli.Cli { limit as "-n --limit" }
 
-type BadRequest = no_words(term: Text)
+type BadRequest = no_words(term: Text) | no_such_card(id: Text)
 
 fn edit_store(folder: Path, input: Path?) {
   var reader = script.Reader.new()
@@ -57,6 +59,19 @@ fn print_search(folder: Path, texts: [Text], options: Search) {
   Console.print("{results.best.size} of {results.match_count.with_noun("match", "matches")}")
 }
 
+fn print_card(folder: Path, id: Str) {
+  card = store.open(folder).find_card(id) else fail BadRequest.no_such_card(id)
+  io.with_stdout(print => print(script.card_lines(card)))
+}
+
+fn print_export(folder: Path) {
+  all_cards = store.open(folder).collection().sorted_cards()
+  io.with_stdout(print => {
+    for card in all_cards { print("add {card.id}\n{script.card_lines(card)}\n") }
+    print("publish\n")
+  })
+}
+
 fn print_status(folder: Path) {
   latest = store.open(folder)
   card_count = latest.spans().card_count().with_noun("card", "cards")
@@ -68,6 +83,8 @@ fn run(command: Command) {
   match command {
     :change(folder, file) => edit_store(folder.path(), file?.path())
     :search(folder, terms, options) => print_search(folder.path(), terms, options)
+    :show(folder, id) => print_card(folder.path(), id)
+    :export(folder) => print_export(folder.path())
     :status(folder) => print_status(folder.path())
   }
 }
@@ -88,6 +105,7 @@ fn main() -> u8 {
   run(command) catch failure {
     return match failure {
       BadRequest(:no_words(term)) => report(2, "the term '{term}' has no words in it")
+      BadRequest(:no_such_card(id)) => report(1, "there's no card {id}")
       script.Mistake(e) => report(1, "line {e.line_number}: {e.problem.message}")
       store.Refused(e) => report(1, "line {e.line_number}: {describe(e.refusal)}")
       store.NothingPublished(_) => report(1, "nothing has been published in that store")

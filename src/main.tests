@@ -140,3 +140,21 @@ test "a search needs words, and room for a result" with scenarios {
     expect run_command(each("search s", "search s sea -n 0")).exit_code == 2
   })
 }
+
+test "show prints a card's latest text" with scenarios {
+  with_store(() => {
+    _ = run_command("edit s", input: "{card("replace", "ice", "One\n>\n> Two")}delete war\npublish")
+    expect run_command("show s ice")
+      == printed("summary: About ice\ncitation: Ng 2020\n> One\n>\n> Two\n")
+    expect run_command("show s war") == failed(1, "there's no card war")
+  })
+}
+
+test "an export fills a new store with the same cards" with scenarios {
+  with_store(() => {
+    exported = run_command("export s").stdout
+    expect exported == "{first_cards.replace("\nadd", "\n\nadd")}\npublish\n"
+    expect run_command("edit t", input: exported).exit_code == 0
+    expect read_file_bytes("t/generation") == read_file_bytes("s/generation")
+  })
+}
