@@ -1,5 +1,8 @@
 // These tests run the real main on a simulated machine.
-import server/scenarios { CommandResult, read_file_bytes, run_command, write_file }
+import server/scenarios {
+  CommandResult, check_all_or_nothing, check_concurrent, read_file_bytes, run_command,
+  start_command, wait_for, write_file,
+}
 
 fn card(verb: Str, id: Str, passage: Str) -> Text {
   "{verb} {id}\nsummary: About {id}\ncitation: Ng 2020\n> {passage}\n"
@@ -156,5 +159,78 @@ test "an export fills a new store with the same cards" with scenarios {
     expect exported == "{first_cards.replace("\nadd", "\n\nadd")}\npublish\n"
     expect run_command("edit t", input: exported).exit_code == 0
     expect read_file_bytes("t/generation") == read_file_bytes("s/generation")
+  })
+}
+
+const second_changes = card("add", "fog", "Fog at sea level.")
+  + card("replace", "sea", "The sea is flat.")
+  + "delete ice\npublish\n"
+
+// Between them, these print every card, the statistics and a ranking.
+const reads: List<Text> = ["status s", "export s", "search s sea-level ice fog flat"]
+
+test "whatever fails during a publish, the store has the old generation or the new" with scenarios {
+  with_store(() => check_all_or_nothing("edit s", input: second_changes, reads: reads))
+}
+
+test "whatever fails during the first publish, the store is empty or whole" with scenarios {
+  on_empty_machine(
+    () => check_all_or_nothing("edit s", input: "{first_cards}publish\n", reads: reads)
+  )
+}
+
+test "a kill drops the changes since the last publish" with scenarios {
+  with_store(() => {
+    session = start_command("edit s")
+    session.type_text("delete ice\npublish\n")
+    wait_for(1m, () => session.stdout() == "published generation 2: 2 cards\n")
+    before = reads.map(command => run_command(command))
+
+    session.type_text("{card("add", "fog", "Fog.")}delete sea\n")
+    scenarios.wait(1s)
+    expect session.exit_code() is none
+    expect reads.map(command => run_command(command)) == before
+
+    session.signal(:kill)
+    expect session.wait_for_exit(1m) is not none
+    expect reads.map(command => run_command(command)) == before
+    expect run_command("edit s", input: "publish") == printed("published generation 3: 2 cards\n")
+    expect found("fog").is_empty() and found("sea") == ["sea", "war"]
+  })
+}
+
+test "two coaches who publish at once act as if they took turns" with scenarios {
+  other_changes = each("delete war\npublish\n", "delete sea\npublish\n")
+  with_store(() => {
+    check_concurrent(
+      "edit s",
+      "edit s",
+      reads: reads,
+      first_input: second_changes,
+      second_input: other_changes,
+    )
+  })
+}
+
+test "two coaches can start the same store at once" with scenarios {
+  on_empty_machine(() => {
+    check_concurrent(
+      "edit s",
+      "edit s",
+      reads: reads,
+      first_input: "{first_cards}publish",
+      second_input: "{card("add", "fog", "Fog.")}publish",
+    )
+  })
+}
+
+test "a reader beside a publish sees one whole generation" with scenarios {
+  reader = reads[each(0..reads.size)]
+  with_store(() => {
+    if each(true, false) {
+      check_concurrent(reader, "edit s", reads: reads, second_input: second_changes)
+    } else {
+      check_concurrent("edit s", reader, reads: reads, first_input: second_changes)
+    }
   })
 }
