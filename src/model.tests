@@ -1,0 +1,125 @@
+// Runs random changes and searches through the real main, and through a slow model of the spec that
+// has no index: it keeps the published cards in a Map, and reads them all for every search.
+import server/scenarios { CommandResult, read_file_bytes, run_command }
+import ./main as program
+
+// With so few, changes often name the same card, and phrases often match.
+type Id = a | b | c | d
+type Word = ice | sea | war
+type Words = List<Word> where 1 <= it.size <= 6
+type Phrase = List<Word> where 1 <= it.size <= 3
+
+data Card { summary: Words, citation: Words, passage: Words }
+type Change = put(Id, Card) | delete(Id)
+type Ending = publish | abandon
+data Session { changes: List<Change>, ending: Ending }
+type Sessions = List<Session> where it.size <= 6
+type Query = List<Phrase> where 1 <= it.size <= 3
+
+fn spell(words: [Word], separator: Str) -> Text { words.map(word => word.name).join(separator) }
+
+fn card_text(verb: Str, id: Id, card: Card) -> Text {
+  "{verb} {id}\nsummary: {spell(card.summary, " ")}\ncitation: {spell(card.citation, ", ")}\n"
+    + "> {spell(card.passage, "\n> ")}\n"
+}
+
+fn Card.length(self) -> Int { @summary.size + @citation.size + @passage.size }
+
+fn Card.count(self, phrase: [Word]) -> Int {
+  var count = 0
+  for field in [@summary, @citation, @passage] {
+    for start in 0..field.size { count += Int(field[start..].starts_with(phrase)) }
+  }
+
+  count
+}
+
+fn score(card: Card, all_cards: [Card], phrase: [Word]) -> F64 {
+  total = F64(all_cards.size)
+  having = F64(all_cards.count(other => other.count(phrase) > 0))
+  average = F64(all_cards.sum(other => other.length())) / total
+  count = F64(card.count(phrase))
+  ((total + 1.0) / (having + 0.5)).ln() * count * 2.2
+    / (count + 0.3 + 0.9 * F64(card.length()) / average)
+}
+
+// The line that a search should print for each card, without its place.
+fn expected_lines(cards: Map<Id, Card>, query: Query, needs_all: Bool) -> Map<Text, F64> {
+  phrases = Set.of(query).keys()
+  var lines = Map<Text, F64>()
+  for id, card in cards {
+    matched = phrases.count(phrase => card.count(phrase) > 0)
+    if matched == 0 or (needs_all and matched < phrases.size) { continue }
+
+    var sum = 0.0
+    for phrase in phrases { sum += score(card, cards.values(), phrase) }
+    lines["{id} (score {sum.to_fixed(4)})"] = sum
+  }
+
+  lines
+}
+
+fn search(store: Str, query: Query, needs_all: Bool) -> CommandResult {
+  terms = query.map(phrase => spell(phrase, "-")).join(" ")
+  run_command("search {store} {terms}{if needs_all { " --all" } else { "" }}")
+}
+
+fn expect_model_results(cards: Map<Id, Card>, query: Query, needs_all: Bool) {
+  expected = expected_lines(cards, query, needs_all)
+  result = search("s", query, needs_all)
+  lines = result.stdout.lines().filter(line => line.contains("(score")).map(line => copy line[3..])
+  expect result.exit_code == 0 and lines.sorted() == expected.keys().sorted()
+
+  // The model rounds differently, so it can't say which of two equal scores comes first.
+  for at in 1..lines.size { expect expected[lines[at - 1]] > expected[lines[at]] - 1e-12 }
+}
+
+// Makes the changes in `cards`, and returns the lines that ask the program for them.
+fn make_changes(edit cards: Map<Id, Card>, changes: [Change]) -> Text {
+  var input = ""
+  for change in changes {
+    match change {
+      :put(id, card) => {
+        input.add(card_text(if cards.has(id) { "replace" } else { "add" }, id, card))
+        cards[id] = card
+      }
+      :delete(id) => if cards.swap_remove(id) is not none { input.add("delete {id}\n") }
+    }
+  }
+
+  input
+}
+
+test "after any history, a search agrees with the model and with a fresh store" (
+  sessions: Sessions,
+  query: Query,
+  needs_all: Bool,
+) with scenarios {
+  scenarios.run(program.main, autostart: false, () => {
+    var published = Map<Id, Card>(), publish_count = 1
+    expect run_command("edit s", input: "publish").exit_code == 0
+
+    for session in sessions {
+      var cards = copy published
+      input = make_changes(edit cards, session.changes)
+      match session.ending {
+        :publish => {
+          expect run_command("edit s", input: "{input}publish").exit_code == 0
+          published = cards
+          publish_count += 1
+        }
+        :abandon =>
+          expect run_command("edit s", input: input).exit_code == Int(not input.is_empty())
+      }
+
+      expect_model_results(published, query, needs_all)
+    }
+
+    // Empty publishes bring the fresh store to the same number, so that even the bytes have to
+    // agree.
+    adds = published.map((id, card) => card_text("add", id, card)).join("")
+    expect run_command("edit fresh", input: adds + "publish\n".repeat(publish_count)).exit_code == 0
+    expect search("s", query, needs_all) == search("fresh", query, needs_all)
+    expect read_file_bytes("s/generation") == read_file_bytes("fresh/generation")
+  })
+}
