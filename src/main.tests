@@ -234,3 +234,20 @@ test "a reader beside a publish sees one whole generation" with scenarios {
     }
   })
 }
+
+fn file_names() -> List<Text> { scenarios.main_host().edit_disk(disk => disk.files.keys()) }
+
+test "the next command removes the file that a killed publish was writing" with scenarios {
+  with_store(() => {
+    scenarios.set_disk_fault(:slow(1s))
+    session = start_command("edit s", piped_input: second_changes.bytes)
+    wait_for(1m, () => file_names().size == 2)
+    session.signal(:kill)
+    expect session.wait_for_exit(1m) is not none
+    scenarios.set_disk_fault(:ok)
+    expect file_names().size == 2
+
+    expect run_command("status s") == printed("generation 1: 3 cards, 28 words\n")
+    expect file_names() == ["s/generation"]
+  })
+}

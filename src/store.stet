@@ -3,6 +3,7 @@
 // Publishing writes the next generation beside it and renames that into its place, so the rename is
 // the only moment when anything changes. Readers take no lock. The system frees an old generation
 // when its last reader closes it.
+import file_changes
 import io
 import ./blocks { Damaged }
 import ./cards { Collection, Refusal }
@@ -20,6 +21,7 @@ pub data Published { number: generation.Number, card_count: Size }
 fn generation_path(folder: Path) -> Path { "{folder}/generation" }
 
 pub fn open(folder: Path) -> Generation {
+  remove_leftovers(folder)
   file = io.open(generation_path(folder)) catch io.Error { reason: :missing, .. } {
     fail NothingPublished {}
   }
@@ -27,10 +29,25 @@ pub fn open(folder: Path) -> Generation {
   Generation.open(file)
 }
 
+// A publish that's killed can leave its half-written file behind, under a hidden name that nothing
+// reads. This leaves alone one that's still being written.
+fn remove_leftovers(folder: Path) {
+  _ = file_changes.remove_temps(folder) catch e {
+    // Someone who may only read the store can still search it.
+    if e.reason is not :missing | :denied | :read_only { Log.line("cards: couldn't tidy up: {e}") }
+  }
+}
+
 // Makes all of the changes to the latest generation, or none of them.
 pub fn publish(folder: Path, take steps: List<Step>) -> Published {
   // The store changes in one step, and only if every change was accepted.
-  claim never uses files except [files.read, io.make_folders, io.lock, io.save]
+  claim never uses files except [
+    files.read,
+    io.make_folders,
+    io.lock,
+    io.save,
+    file_changes.remove_temps,
+  ]
   claim io.save.calls.size <= 1
   claim before io.save(_, _, _) { Collection.apply never failed }
 
