@@ -55,3 +55,5 @@ pub fn Reader.get<T: Bytes<bytes.Anywhere> + Owned>(self, location: Location) ->
 
   bytes.try_decode<T>(block) else fail Damaged {}
 }
+
+pub fn Reader.is_exactly(self, contents: [u8]) -> Bool { @file.read_exact(0, @size) == contents }

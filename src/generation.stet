@@ -82,3 +82,9 @@ pub fn Generation.positions_of(self, words: [Text]) -> index.Positions {
 
   found
 }
+
+// Reads every byte, and fails unless the file is the one that its cards would make afresh.
+pub fn Generation.check(self) {
+  sorted_cards = @collection().sorted_cards()
+  if not @reader.is_exactly(encode(@root.number, sorted_cards)) { fail Damaged {} }
+}

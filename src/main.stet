@@ -17,6 +17,7 @@ type Command =
   | show(store: cli.File, id: Text)  // print a card
   | export(store: cli.File)  // print every card, as changes that fill a new store
   | status(store: cli.File)  // describe the published generation
+  | check(store: cli.File)  // compare the published generation with a fresh index of its cards
 
 data Search {
   all: Bool,          // only cards that have every term
@@ -79,6 +80,12 @@ fn print_status(folder: Path) {
   Console.print("generation {latest.number()}: {card_count}, {word_count}")
 }
 
+fn check_store(folder: Path) {
+  latest = store.open(folder)
+  latest.check()
+  Console.print("generation {latest.number()} is intact")
+}
+
 fn run(command: Command) {
   match command {
     :change(folder, file) => edit_store(folder.path(), file?.path())
@@ -86,6 +93,7 @@ fn run(command: Command) {
     :show(folder, id) => print_card(folder.path(), id)
     :export(folder) => print_export(folder.path())
     :status(folder) => print_status(folder.path())
+    :check(folder) => check_store(folder.path())
   }
 }
 

@@ -167,7 +167,7 @@ const second_changes = card("add", "fog", "Fog at sea level.")
   + "delete ice\npublish\n"
 
 // Between them, these print every card, the statistics and a ranking.
-const reads: List<Text> = ["status s", "export s", "search s sea-level ice fog flat"]
+const reads: List<Text> = ["status s", "check s", "export s", "search s sea-level ice fog flat"]
 
 test "whatever fails during a publish, the store has the old generation or the new" with scenarios {
   with_store(() => check_all_or_nothing("edit s", input: second_changes, reads: reads))
@@ -249,5 +249,35 @@ test "the next command removes the file that a killed publish was writing" with 
 
     expect run_command("status s") == printed("generation 1: 3 cards, 28 words\n")
     expect file_names() == ["s/generation"]
+  })
+}
+
+test "with any byte damaged, check says so, and no command prints anything wrong" with scenarios {
+  with_store(() => {
+    expect run_command("check s") == printed("generation 1 is intact\n")
+    intact = read_file_bytes("s/generation") else panic("the store has no file")
+    answers = reads.map(command => run_command(command))
+
+    for at in 0..intact.size {
+      var contents = copy intact
+      contents[at] ^= 0x10
+      write_file("s/generation", contents)
+      expect run_command("check s") == failed(3, damaged)
+      for place, command in reads {
+        expect [answers[place], failed(3, damaged)].has(run_command(command))
+      }
+    }
+  })
+}
+
+test "a publish repairs a damaged index if the cards are whole" with scenarios {
+  with_store(() => {
+    var contents = read_file_bytes("s/generation") else panic("the store has no file")
+    contents[contents.find_all_bytes("trade").last() else panic("the word isn't there")] = 'x'
+    write_file("s/generation", contents)
+    expect run_command("search s trade") == failed(3, damaged)
+
+    expect run_command("edit s", input: "publish").exit_code == 0
+    expect found("trade") == ["war"]
   })
 }
