@@ -281,3 +281,10 @@ test "a publish repairs a damaged index if the cards are whole" with scenarios {
     expect found("trade") == ["war"]
   })
 }
+
+test "a store that isn't a folder is reported once" with scenarios {
+  on_empty_machine(() => {
+    write_file("s", "notes")
+    expect run_command("status s") == failed(3, "s/generation: it isn't a folder")
+  })
+}

@@ -33,8 +33,10 @@ pub fn open(folder: Path) -> Generation {
 // reads. This leaves alone one that's still being written.
 fn remove_leftovers(folder: Path) {
   _ = file_changes.remove_temps(folder) catch e {
-    // Someone who may only read the store can still search it.
-    if e.reason is not :missing | :denied | :read_only { Log.line("cards: couldn't tidy up: {e}") }
+    // The caller reports a wrong path, and someone who may only read the store can still search it.
+    if e.reason is not :missing | :not_folder | :denied | :read_only {
+      Log.line("cards: couldn't tidy up: {e}")
+    }
   }
 }
 
