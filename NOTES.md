@@ -17,3 +17,25 @@
 4. A phrase finds every card that has its words adjacent and in order, and no other card.
 5. Rare words and repeated matches count for more, and the best card comes first.
 6. If the files are damaged, I'm told so. I never get wrong results from them.
+
+## Other rules that a user would notice
+- An id is made of ASCII letters, digits, `.`, `_` and `-`, and doesn't start with `-`. Its case counts,
+  and it isn't searched.
+- A card needs all three of its parts. A line's spaces at either end are dropped, and a control
+  character other than a tab is refused.
+- Adding an id that's taken, or replacing or deleting one that isn't there, is refused. Ids are checked
+  at the `publish`, against the newest generation. If two coaches replace one card, the later wins.
+- `edit` stops at its first mistake. What it published before that stays published.
+- A `publish` with no changes still makes a generation, which repairs a damaged index if the cards are
+  whole. An input with no changes and no `publish` does nothing, and succeeds.
+- If the disk fails during a publish, `edit` says that the generation may not have been published, and
+  `status` shows whether it was.
+- No old generation is kept. A file that a killed publish left is removed by the next command.
+- A word is a run of letters and digits, so `China's` is `china` and `s`, and `cap-and-trade` is a
+  phrase. Nothing is stemmed or left out. Text without spaces, such as Chinese, splits only at
+  punctuation.
+- A phrase may span punctuation and a passage's lines, but not two parts of a card. Matches that
+  overlap each count.
+- A phrase is scored as one term, by how many cards have the whole phrase. A term that's repeated in a
+  search counts once. Equal scores are in order of id.
+- A search that finds nothing succeeds.
