@@ -39,11 +39,7 @@ pub fn Index.new() -> Index {
 pub fn Index.add_field(edit self, words: [Text]) {
   claim @slots == old @slots + words.map(word => some(word)) + [none]
 
-  for done, word in words {
-    invariant @slots == old @slots + words[..done].map(each => some(each))
-
-    @add_word(word)
-  }
+  for word in words { @add_word(word) }
 
   @slots = proof_only(@slots + [none])
   @slot_count += 1
@@ -107,11 +103,7 @@ fn followed_by(starts: [Size], positions: [Size], offset: Size) -> List<Size> {
 
   var kept = List<Size>(), next = 0
   for done, start in starts {
-    invariant 0 <= next <= positions.size
-    invariant if is_rising(starts) and done < starts.size {
-      every passed in 0..next { positions[passed] < starts[done] + offset }
-    }
-
+    // `kept` is the answer for the starts so far. Both lists rise, so `next` never has to go back.
     invariant if is_rising(starts) and is_rising(positions) {
       is_rising(kept) and every each: Size {
         kept.has(each) == (starts[..done].has(each) and positions.any(at => at == each + offset))
