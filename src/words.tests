@@ -24,3 +24,40 @@ test "other scripts have words too" {
 test "a space between two texts keeps their words apart" (first: Text, second: Text) {
   expect split("{first} {second}") == split(first) + split(second)
 }
+
+test "of all the ASCII characters, only letters and digits join two words" {
+  joining = "abcdefghijklmnopqrstuvwxyzABCDEFGHIJKLMNOPQRSTUVWXYZ0123456789"
+  lowered = "abcdefghijklmnopqrstuvwxyzabcdefghijklmnopqrstuvwxyz0123456789"
+  char = Char(u8(each(0..128)))
+  expect split("and{char}or") == match joining.char_list().find(char) {
+    some(at) => ["and{Char(lowered[at])}or"]
+    none => ["and", "or"]
+  }
+}
+
+// This goes by Unicode's two-letter categories, such as Lu for a capital and Pd for a dash.
+fn should_separate(char: Char) -> Bool {
+  if char is '\u{2bc}' | '\u{200b}' { return true }  // an apostrophe and a space, to a reader
+  if char is '₀'..='₉' or unicode.is_default_ignorable(char) { return false }
+
+  category = unicode.category(char).label
+  not (category.starts_with("L") or category is "Nd" | "Mn" | "Mc")
+}
+
+test "in every script, a word ends at anything but a letter, an accent or a digit" {
+  for code in 0..=0x10ffff {
+    char = Char.of(u32(code)) else continue
+    found = split("a{char}b")
+    if should_separate(char) {
+      expect (code, found) == (code, ["a", "b"])
+    } else {
+      expect (code, found.size) == (code, 1)
+    }
+  }
+}
+
+test "a long text loses no word, and a long word loses no letter" {
+  many = List.filled_by(70_000, n => "w{n}")
+  expect split(many.join(" ")) == many
+  expect split(each("A", "É").repeat(70_000)).map(word => word.size) == [70_000]
+}
