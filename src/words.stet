@@ -1,6 +1,7 @@
 // Splits text into words. Cards and searches both go through here, so they always agree.
 //
 // A published index holds these words, so a change here needs a new `generation.format_mark`.
+// formats.tests fails if that's forgotten.
 import unicode
 
 // The words of `text` in order, in lower case and without accents. A word is a run of letters and
