@@ -129,6 +129,17 @@ test "a phrase is found in any field, but doesn't cross fields or cards" with sc
   })
 }
 
+test "the end of a very long field is found and counted, in each field" with scenarios {
+  long = List.filled_by(5000, n => "w{n}").join(" ")
+  lines = "add long\nsummary: {long} one\ncitation: {long} two\n> {long}\n> three\n"
+  with_store(() => {
+    expect run_command("edit s", input: "{lines}publish").exit_code == 0
+    expect run_command("status s") == printed("generation 2: 4 cards, 15,031 words\n")
+    expect found("--all w4999-one w4999-two w4999-three") == ["long"]
+    expect found("melts") == ["ice"] and found("trade") == ["war"]
+  })
+}
+
 test "--all needs every term, and a repeated term counts once" with scenarios {
   with_store(() => {
     expect found("--all sea-level war") == ["war"]

@@ -20,6 +20,12 @@ pub fn split(text: Str) -> List<Text> {
   words
 }
 
+// What `split` returns, for claims. They can only rely on a call that might run out of memory if
+// its result is optional.
+pub spec fn of(text: Str) -> [Text] { split_if_it_fits(text) else [] }
+
+fn split_if_it_fits(text: Str) -> List<Text>? { split(text) }
+
 fn move_word(edit word: Text, edit words: List<Text>) {
   if not word.is_ascii() { word = fold(word) }
   if not word.is_empty() { words.push(word) }
