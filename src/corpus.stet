@@ -1,4 +1,6 @@
 // The index of a whole list of cards. A card's number is its place in that list.
+part proofs/corpus
+
 import ./cards { Card }
 import ./index { Index }
 import ./words
@@ -81,16 +83,6 @@ pub fn Spans.word_count(self) -> Int {
   @slot_count() - empty_slots_per_card * @card_count()
 }
 
-proof fn spans_add_up(corpus: Corpus, count: Int) {
-  require 0 <= count <= corpus.cards.size
-  decreases count
-
-  claim start_of(corpus.spans.ends, count)
-    == corpus.cards[..count].sum(card => length(card)) + empty_slots_per_card * count
-
-  if count > 0 { spans_add_up(corpus, count - 1) }
-}
-
 pub fn Spans.words_in(self, card: Size) -> Int {
   claim every corpus: Corpus {
     if self == corpus.spans { result == length(corpus.cards[card]) }
@@ -102,11 +94,109 @@ pub fn Spans.words_in(self, card: Size) -> Int {
 
 pub data Matches { card: Size, count: Int }
 
+// How often the words of `phrase` are adjacent and in order within one of the card's fields.
+pub spec fn times_in(card: Card, phrase: [Text]) -> Int {
+  opaque
+
+  times_in_field(words.of(card.summary), phrase)
+    + times_in_field(words.of(card.citation), phrase)
+    + times_in_field(words.of(card.passage), phrase)
+}
+
+spec fn times_in_field(field: [Text], phrase: [Text]) -> Int {
+  range_list(0, field.size).count(start => is_at(field, start, phrase))
+}
+
+spec fn is_at(field: [Text], start: Int, phrase: [Text]) -> Bool {
+  0 <= start <= field.size - phrase.size
+    and every offset in 0..phrase.size { field[start + offset] == phrase[offset] }
+}
+
+// `matches` has each card that has the phrase, once, with how often it does, and no other card.
+pub spec fn lists_matches(matches: [Matches], cards: [Card], phrase: [Text]) -> Bool {
+  is_by_card(matches)
+    and matches.size == cards.count(card => times_in(card, phrase) > 0)
+    and every each in matches {
+      each.card < cards.size and each.count == times_in(cards[each.card], phrase)
+    }
+    and every number, card in cards { has_card(matches, number) == (times_in(card, phrase) > 0) }
+}
+
+pub spec fn is_by_card(matches: [Matches]) -> Bool {
+  every later in 0..matches.size {
+    every earlier in 0..later { matches[earlier].card < matches[later].card }
+  }
+}
+
+pub spec fn has_card(matches: [Matches], card: Int) -> Bool {
+  any each in matches { each.card == card }
+}
+
+// The cards that have `phrase`. `positions` only needs to have the phrase's own words.
+pub fn Spans.find(self, positions: index.Positions, phrase: [Text]) -> List<Matches> {
+  require not phrase.is_empty()
+
+  claim every corpus: Corpus {
+    if self == corpus.spans and index.is_taken_from(corpus.index, positions, phrase) {
+      lists_matches(result, corpus.cards, phrase)
+    }
+  }
+
+  starts = index.find_phrase(positions, phrase)
+  matches = @count_by_card(starts)
+  prove every corpus: Corpus {
+    if self == corpus.spans and index.is_taken_from(corpus.index, positions, phrase) {
+      lists_matches(matches, corpus.cards, phrase)
+    }
+  } by {
+    groups_are_matches(corpus, phrase, starts, matches)
+  }
+
+  matches
+}
+
+spec fn count_in(positions: [Size], ends: [Size], card: Int) -> Int {
+  positions.count(position => start_of(ends, card) <= position < (ends.get(card) else 0))
+}
+
+// `matches` says how many of `positions` are in each card's span, and leaves out a span with none.
+spec fn groups(matches: [Matches], positions: [Size], ends: [Size]) -> Bool {
+  is_by_card(matches)
+    and every each in matches {
+      each.card < ends.size and each.count == count_in(positions, ends, each.card) > 0
+    }
+    and every card in 0..ends.size {
+      has_card(matches, card) or count_in(positions, ends, card) == 0
+    }
+}
+
 // Groups rising positions by the card that they're in.
-pub fn Spans.count_by_card(self, positions: [Size]) -> List<Matches> {
+fn Spans.count_by_card(self, positions: [Size]) -> List<Matches> {
+  claim if index.is_rising(positions) { groups(result, positions, @ends) }
+
+  proof ends_rise(self)
   var matches = List<Matches>(), card = 0
-  for position in positions {
-    while @ends[card] <= position { card += 1 }
+  for done, position in positions {
+    invariant every each in matches { each.card <= card }
+    invariant if index.is_rising(positions) {
+      groups(matches, positions[..done], @ends)
+        and every later in done..positions.size { start_of(@ends, card) <= positions[later] }
+    }
+
+    while @ends[card] <= position {
+      invariant every each in matches { each.card <= card }
+      invariant if index.is_rising(positions) { start_of(@ends, card) <= position }
+
+      card += 1
+    }
+
+    prove if index.is_rising(positions) {
+      every other in 0..@ends.size {
+        count_in(positions[..done + 1], @ends, other)
+          == count_in(positions[..done], @ends, other) + Int(other == card)
+      }
+    }
+
     if edit matches.last() is some(last) and last.card == card {
       last.count += 1
     } else {

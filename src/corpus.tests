@@ -13,6 +13,6 @@ test "words are counted for each card, in all three of its fields" {
 
 test "matches are counted for the card that they're in" {
   corpus = build(sample)
-  expect corpus.spans.count_by_card(index.find_phrase(corpus.index.positions, ["ice"]))
+  expect corpus.spans.find(corpus.index.positions, ["ice"])
     == [Matches { card: 0, count: 3 }, Matches { card: 2, count: 1 }]
 }

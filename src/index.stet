@@ -82,13 +82,13 @@ pub fn find_phrase(positions: Positions, phrase: [Text]) -> List<Size> {
 }
 
 // `positions` has what `index` has for each word of the phrase.
-spec fn is_taken_from(index: Index, positions: Positions, phrase: [Text]) -> Bool {
+pub spec fn is_taken_from(index: Index, positions: Positions, phrase: [Text]) -> Bool {
   every word in phrase {
     positions_of(positions, word) == positions_of(index.positions, word)
   }
 }
 
-spec fn reads(slots: [Text?], start: Int, phrase: [Text]) -> Bool {
+pub spec fn reads(slots: [Text?], start: Int, phrase: [Text]) -> Bool {
   0 <= start <= slots.size - phrase.size
     and every offset in 0..phrase.size { slots[start + offset] == phrase[offset] }
 }

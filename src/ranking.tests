@@ -1,15 +1,11 @@
 import ./cards { Card }
 import ./corpus
-import ./index
 import ./words
 
 fn search(passages: [Str], terms: [Str], needs: Needs = :any_term) -> List<Hit> {
   built =
     corpus.build(passages.map(passage => Card { id: "x", summary: "", citation: "", passage }))
-  matches = terms.map(term => {
-    built.spans.count_by_card(index.find_phrase(built.index.positions, words.split(term)))
-  })
-
+  matches = terms.map(term => built.spans.find(built.index.positions, words.split(term)))
   rank(built.spans, matches, needs)
 }
 

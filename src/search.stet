@@ -1,7 +1,6 @@
 // Answers a search from a generation.
 import ./cards { Card }
 import ./generation { Generation }
-import ./index
 import ./ranking { Needs }
 import ./words
 
@@ -21,9 +20,7 @@ pub fn run(generation: Generation, terms: [Term], needs: Needs, limit: Int) -> R
   var distinct_terms = terms.sorted()
   distinct_terms.dedup()
 
-  matches = distinct_terms.map(term => {
-    generation.spans().count_by_card(index.find_phrase(generation.positions_of(term), term))
-  })
+  matches = distinct_terms.map(term => generation.spans().find(generation.positions_of(term), term))
 
   hits = ranking.rank(generation.spans(), matches, needs)
   best = hits.first_items(limit).map(hit => {

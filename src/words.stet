@@ -22,7 +22,11 @@ pub fn split(text: Str) -> List<Text> {
 
 // What `split` returns, for claims. They can only rely on a call that might run out of memory if
 // its result is optional.
-pub spec fn of(text: Str) -> [Text] { split_if_it_fits(text) else [] }
+pub spec fn of(text: Str) -> [Text] {
+  opaque
+
+  split_if_it_fits(text) else []
+}
 
 fn split_if_it_fits(text: Str) -> List<Text>? { split(text) }
 
