@@ -1,5 +1,8 @@
 // Ranks cards by BM25. A term is a word or a phrase, and a phrase counts as one term of its own.
-import ./corpus { Matches, Spans }
+part proofs/ranking
+
+import ./cards { Card }
+import ./corpus { Corpus, Matches, Spans, length, times_in }
 
 const saturation = 1.2      // BM25's k1: the higher it is, the more each repeated match adds.
 const length_effect = 0.75  // BM25's b: how much less a match counts in a long card, from 0 to 1.
@@ -7,27 +10,144 @@ const length_effect = 0.75  // BM25's b: how much less a match counts in a long 
 pub type Needs = any_term | every_term
 pub data Hit { card: Size, score: F64 }
 
+// Whether a search for `phrases` should find the card.
+pub spec fn is_match(card: Card, phrases: [List<Text>], needs: Needs) -> Bool {
+  phrases.any(phrase => times_in(card, phrase) > 0)
+    and (needs is :any_term or phrases.all(phrase => times_in(card, phrase) > 0))
+}
+
+// The score of `card` among `cards`, worked out from their text alone.
+pub spec fn bm25(card: Card, cards: [Card], phrases: [List<Text>]) -> F64 {
+  phrase = phrases.last() else return 0.0
+  earlier = bm25(card, cards, phrases[..phrases.size - 1])
+  if times_in(card, phrase) > 0 { earlier + bm25_term(card, cards, phrase) } else { earlier }
+}
+
+spec fn bm25_term(card: Card, cards: [Card], phrase: [Text]) -> F64 {
+  having = cards.count(each => times_in(each, phrase) > 0)
+  idf = (1.0 + (real(cards.size - having) + 0.5) / (real(having) + 0.5)).ln()
+  average = real(cards.sum(each => length(each))) / real(cards.size)
+  times = real(times_in(card, phrase))
+  idf * (times * (1.2 + 1.0) / (times + 1.2 * (1.0 - 0.75 + 0.75 * (real(length(card)) / average))))
+}
+
+// A claim's numbers have no limit, but every count in a real collection fits in an Int.
+spec fn real(count: Int) -> F64 {
+  if Int.min_value() <= count <= Int.max_value() { F64(count) } else { 0.0 }
+}
+
+// `hits` has just the cards that match, each with its score.
+pub spec fn has_every_match(
+  hits: [Hit],
+  cards: [Card],
+  phrases: [List<Text>],
+  needs: Needs,
+) -> Bool {
+  every hit in hits {
+    hit.card < cards.size and identical(hit.score, bm25(cards[hit.card], cards, phrases))
+  }
+    and every number, card in cards {
+      hits.any(hit => hit.card == number) == is_match(card, phrases, needs)
+    }
+}
+
+// No card comes twice or after a worse one, and a tie goes to the lower number.
+pub spec fn is_best_first(hits: [Hit]) -> Bool {
+  every later in 0..hits.size {
+    every earlier in 0..later {
+      hits[earlier].card != hits[later].card
+        and not (hits[earlier].score < hits[later].score)
+        and if hits[earlier].score == hits[later].score { hits[earlier].card < hits[later].card }
+    }
+  }
+}
+
+spec fn are_matches(terms: [List<Matches>], cards: [Card], phrases: [List<Text>]) -> Bool {
+  terms.size == phrases.size
+    and every at in 0..terms.size { corpus.lists_matches(terms[at], cards, phrases[at]) }
+}
+
 data Tally { score: F64 = 0.0, terms_found: Int = 0 }
 
-// `terms` has each term's matches. The best card comes first, and a tie goes to the lower number.
+// `terms` has each term's matches.
 pub fn rank(spans: Spans, terms: [List<Matches>], needs: Needs) -> List<Hit> {
-  average_length = F64(spans.word_count()) / F64(spans.card_count())
-  var tallies = Map<Size, Tally>()
-  for term in terms {
-    weight = rarity(term.size, spans.card_count())
-    for matches in term {
-      relative_length = F64(spans.words_in(matches.card)) / average_length
-      edit tally = tallies.get_or_insert(matches.card, Tally {})
-      tally.score += weight * strength(matches.count, relative_length)
-      tally.terms_found += 1
+  claim is_best_first(result)
+  claim every built: Corpus, phrases: List<List<Text>> {
+    if spans == built.spans and are_matches(terms, built.cards, phrases) {
+      has_every_match(result, built.cards, phrases, needs)
     }
+  }
+
+  var tallies = Map<Size, Tally>()
+  for done, term in terms {
+    invariant every built: Corpus, phrases: List<List<Text>> {
+      if spans == built.spans and are_matches(terms, built.cards, phrases) {
+        is_tallied(tallies, built.cards, phrases[..done])
+      }
+    }
+
+    add_term(edit tallies, spans, term)
+  }
+
+  best_first(tallies, if needs is :every_term { terms.size } else { 1 })
+}
+
+fn add_term(edit tallies: Map<Size, Tally>, spans: Spans, term: [Matches]) {
+  claim every built: Corpus, phrase: List<Text> {
+    if spans == built.spans and corpus.lists_matches(term, built.cards, phrase) {
+      is_added(tallies, old tallies, term, built.cards, phrase)
+    }
+  }
+
+  spec before = tallies
+  average_length = F64(spans.word_count()) / F64(spans.card_count())
+  weight = rarity(term.size, spans.card_count())
+  for done, matches in term {
+    invariant every built: Corpus, phrase: List<Text> {
+      if spans == built.spans and corpus.lists_matches(term, built.cards, phrase) {
+        is_added(tallies, before, term[..done], built.cards, phrase)
+      }
+    }
+
+    relative_length = F64(spans.words_in(matches.card)) / average_length
+    edit tally = tallies.get_or_insert(matches.card, Tally {})
+    tally.score += weight * strength(matches.count, relative_length)
+    tally.terms_found += 1
+  }
+}
+
+fn best_first(tallies: Map<Size, Tally>, terms_needed: Int) -> List<Hit> {
+  claim is_best_first(result)
+  claim every hit in result {
+    tallies.get(hit.card) is some(tally)
+      and identical(hit.score, tally.score)
+      and tally.terms_found >= terms_needed
+  }
+
+  claim every card, tally in tallies {
+    if tally.terms_found >= terms_needed { result.any(hit => hit.card == card) }
   }
 
   var hits = List<Hit>()
   for card, tally in tallies {
-    if needs is :any_term or tally.terms_found == terms.size {
-      hits.push(Hit { card, score: tally.score })
+    invariant every hit in hits {
+      not _rest.has(hit.card)
+        and tallies.get(hit.card) is some(its)
+        and identical(hit.score, its.score)
+        and its.terms_found >= terms_needed
     }
+
+    invariant every later in 0..hits.size {
+      every earlier in 0..later { hits[earlier].card != hits[later].card }
+    }
+
+    invariant every other, its in tallies {
+      if not _rest.has(other) and its.terms_found >= terms_needed {
+        hits.any(hit => hit.card == other)
+      }
+    }
+
+    if tally.terms_found >= terms_needed { hits.push(Hit { card, score: tally.score }) }
   }
 
   hits.sort_by(hit => (-hit.score, hit.card))

@@ -1,5 +1,3 @@
-import ./cards { Card }
-import ./corpus
 import ./words
 
 fn search(passages: [Str], terms: [Str], needs: Needs = :any_term) -> List<Hit> {
