@@ -21,6 +21,11 @@ pub type Collection { pub readonly by_id: Map<Text, Card> = Map() }
 
 pub fn Collection.new() -> Collection { Collection {} }
 
+// The collection has each of `cards`, and no other.
+pub spec fn Collection.is_of(self, cards: [Card]) -> Bool {
+  every card: Card { cards.has(card) == (@by_id.get(card.id) == card) }
+}
+
 pub fn Collection.apply(edit self, take change: Change) fails Refusal {
   // An add never overwrites a card, and a mistyped id is never passed over.
   claim succeeds == match old change {

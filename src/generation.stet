@@ -6,7 +6,7 @@ import bytes { Bytes }
 import io
 import ./blocks { Damaged }
 import ./cards { Card, Collection }
-import ./corpus { Spans }
+import ./corpus { Corpus, Spans }
 import ./directory { Directory, Entry }
 import ./index
 
@@ -23,28 +23,133 @@ data WordPositions { positions: List<Size> }
 
 WordPositions is Bytes { is_saved = true }
 
+// A file's bytes, and what `encode` made them from.
+pub type Encoding {
+  pub contents: List<u8>,
+  pub corpus: Corpus,
+  root: Root,
+  card_entries: List<Entry>,
+  word_entries: List<Entry>,
+}
+
+pub spec fn Encoding.number(self) -> Int { @root.number }
+
+// The file has the corpus's cards, in order of id, and its whole index.
+pub spec fn Encoding.is_whole(self) -> Bool {
+  blocks.has_root(@contents, @root)
+    and @root.spans == @corpus.spans
+    and @root.cards.lists(@card_entries, @contents)
+    and @root.words.lists(@word_entries, @contents)
+    and has_cards(@contents, @card_entries, @corpus.cards)
+    and has_positions(@contents, @word_entries, @corpus.index.positions)
+    and every word, _ in @corpus.index.positions { @word_entries.any(entry => entry.key == word) }
+}
+
+spec fn has_cards(contents: [u8], entries: [Entry], cards: [Card]) -> Bool {
+  entries.size == cards.size and every at in 0..cards.size {
+    entries[at].key == cards[at].id and blocks.has_block(contents, entries[at].location, cards[at])
+  }
+}
+
+spec fn has_positions(contents: [u8], entries: [Entry], positions: index.Positions) -> Bool {
+  every entry in entries {
+    any saved: WordPositions {
+      blocks.has_block(contents, entry.location, saved)
+        and positions.get(entry.key) == saved.positions
+    }
+  }
+}
+
+// `contents` is the file of generation `number`, which has just `cards`.
+pub spec fn is_file_of(contents: [u8], number: Int, cards: [Card]) -> Bool {
+  any encoding: Encoding {
+    encoding.is_whole()
+      and encoding.contents == contents
+      and encoding.number() == number
+      and encoding.corpus.cards == cards
+  }
+}
+
 // The whole file, from nothing but the cards. They have to be in order of id.
 pub fn encode(number: Number, sorted_cards: [Card]) -> List<u8> {
-  var writer = blocks.Writer.new(format_mark)
-  card_entries = sorted_cards.map(card => Entry { key: card.id, location: writer.put(card) })
+  claim is_file_of(result, number, sorted_cards)
 
+  var writer = blocks.Writer.new(format_mark)
+  card_entries = put_cards(edit writer, sorted_cards)
   built = corpus.build(sorted_cards)
-  word_entries = built.index.positions.keys().sorted().map(word => {
-    Entry {
-      key: word,
-      location: writer.put(WordPositions { positions: built.index.positions[word] }),
-    }
-  })
+  spec whole = built
+  word_entries = put_positions(edit writer, built.index.positions)
 
   cards = directory.write(edit writer, card_entries)
   words = directory.write(edit writer, word_entries)
-  writer.finish(Root { number, cards, words, spans: built.spans })
+  root = Root { number, cards, words, spans: built.spans }
+  contents = writer.finish(root)
+
+  spec encoding = Encoding { contents, corpus: whole, root, card_entries, word_entries }
+  prove encoding.is_whole()
+  contents
+}
+
+fn put_cards(edit writer: blocks.Writer, cards: [Card]) -> List<Entry> {
+  claim (old writer.contents).is_prefix_of(writer.contents)
+  claim every file: List<u8> {
+    if writer.contents.is_prefix_of(file) { has_cards(file, result, cards) }
+  }
+
+  var entries = List<Entry>()
+  for done, card in cards {
+    invariant (old writer.contents).is_prefix_of(writer.contents)
+    invariant every file: List<u8> {
+      if writer.contents.is_prefix_of(file) { has_cards(file, entries, cards[..done]) }
+    }
+
+    entries.push(Entry { key: card.id, location: writer.put(card) })
+  }
+
+  entries
+}
+
+fn put_positions(edit writer: blocks.Writer, positions: index.Positions) -> List<Entry> {
+  claim (old writer.contents).is_prefix_of(writer.contents)
+  claim every word, _ in positions { result.any(entry => entry.key == word) }
+  claim every file: List<u8> {
+    if writer.contents.is_prefix_of(file) { has_positions(file, result, positions) }
+  }
+
+  var entries = List<Entry>()
+  words = positions.keys().sorted()
+  for done, word in words {
+    invariant (old writer.contents).is_prefix_of(writer.contents)
+    invariant entries.size == done and every at in 0..done { entries[at].key == words[at] }
+    invariant every file: List<u8> {
+      if writer.contents.is_prefix_of(file) { has_positions(file, entries, positions) }
+    }
+
+    location = writer.put(WordPositions { positions: positions[word] })
+    entries.push(Entry { key: word, location })
+  }
+
+  entries
 }
 
 // It keeps its file open, so it stays the same even if another is published meanwhile.
 pub type Generation { reader: blocks.Reader, root: Root }
 
+// This generation was opened from the encoding's file, and every read so far has agreed with it.
+pub spec fn Generation.is_from(self, encoding: Encoding) -> Bool {
+  encoding.is_whole() and encoding.root == @root and @reader.has_read(encoding.contents)
+}
+
+pub spec fn Generation.name(self) -> Str { @reader.name() }
+
 pub fn Generation.open(take file: io.File) -> Generation {
+  claim if succeeds { result.name() == (old file).name }
+  claim every encoding: Encoding {
+    if succeeds and encoding.is_whole() and io.holds((old file).name, encoding.contents) {
+      result.is_from(encoding)
+    }
+  }
+
   reader = blocks.Reader.open(file, format_mark)
   root = reader.get<Root>(reader.root)
   Generation { reader, root }
@@ -54,17 +159,60 @@ pub fn Generation.number(self) -> Number { @root.number }
 pub fn Generation.spans(self) -> read Spans { @root.spans }
 
 pub fn Generation.find_card(self, id: Str) -> Card? {
-  @reader.get<Card>(try @root.cards.find(@reader, id))
+  claim every encoding: Encoding {
+    if succeeds and @is_from(encoding) {
+      match result {
+        some(card) => card.id == id and encoding.corpus.cards.has(card)
+        none => encoding.corpus.cards.all(card => card.id != id)
+      }
+    }
+  }
+
+  @card_at(try @root.cards.find(@reader, id))
 }
 
 pub fn Generation.card_numbered(self, number: Size) -> Card {
-  @reader.get<Card>(@root.cards.numbered(@reader, number))
+  claim every encoding: Encoding {
+    if succeeds and @is_from(encoding) { encoding.corpus.cards.get(number) == result }
+  }
+
+  @card_at(@root.cards.numbered(@reader, number))
+}
+
+fn Generation.card_at(self, location: blocks.Location) -> Card {
+  claim every encoding: Encoding {
+    if succeeds and @is_from(encoding) {
+      every at, entry in encoding.card_entries {
+        if entry.location == location {
+          encoding.corpus.cards.get(at) == result and result.id == entry.key
+        }
+      }
+    }
+  }
+
+  @reader.get<Card>(location)
 }
 
 pub fn Generation.collection(self) -> Collection {
+  claim every encoding: Encoding {
+    if succeeds and @is_from(encoding) { result.is_of(encoding.corpus.cards) }
+  }
+
+  locations = @root.cards.all(@reader)
   var collection = Collection.new()
-  for location in @root.cards.all(@reader) {
-    collection.apply(:add(@reader.get<Card>(location))) catch cards.Refusal(_) { fail Damaged {} }
+  spec var added: List<Card> = []
+  for done, location in locations {
+    invariant added.size == done and collection.is_of(added)
+    invariant every encoding: Encoding {
+      if @is_from(encoding) {
+        locations == encoding.card_entries.map(entry => entry.location)
+          and added.is_prefix_of(encoding.corpus.cards)
+      }
+    }
+
+    card = @card_at(location)
+    spec added = added + [card]
+    collection.apply(:add(card)) catch cards.Refusal(_) { fail Damaged {} }
   }
 
   collection
@@ -72,15 +220,45 @@ pub fn Generation.collection(self) -> Collection {
 
 // The part of the index that's about these words.
 pub fn Generation.positions_of(self, words: [Text]) -> index.Positions {
+  claim every encoding: Encoding {
+    if succeeds and @is_from(encoding) { index.is_taken_from(encoding.corpus.index, result, words) }
+  }
+
   var found: index.Positions = Map()
-  for word in Set.of(words) {
-    location = @root.words.find(@reader, word) else continue
-    saved = @reader.get<WordPositions>(location)
-    if saved.positions.last() is some(last) and last >= @root.spans.slot_count() { fail Damaged {} }
-    found[word] = take saved.positions
+  distinct = Set.of(words).keys()
+  for done, word in distinct {
+    invariant every encoding: Encoding {
+      if @is_from(encoding) {
+        every each in distinct[..done] {
+          found.get(each) == encoding.corpus.index.positions.get(each)
+        }
+          and every each, positions in found {
+            encoding.corpus.index.positions.get(each) == positions
+          }
+      }
+    }
+
+    if @positions_of_word(word) is some(positions) { found[word] = positions }
   }
 
   found
+}
+
+fn Generation.positions_of_word(self, word: Text) -> List<Size>? {
+  claim every encoding: Encoding {
+    if succeeds and @is_from(encoding) { result == encoding.corpus.index.positions.get(word) }
+  }
+
+  location = try @root.words.find(@reader, word)
+  saved = @reader.get<WordPositions>(location)
+  prove every encoding: Encoding {
+    if @is_from(encoding) {
+      any entry in encoding.word_entries { entry.key == word and entry.location == location }
+    }
+  }
+
+  if saved.positions.last() is some(last) and last >= @root.spans.slot_count() { fail Damaged {} }
+  take saved.positions
 }
 
 // Reads every byte, and fails unless the file is the one that its cards would make afresh.
