@@ -45,6 +45,12 @@ pub spec fn Encoding.is_whole(self) -> Bool {
     and every word, _ in @corpus.index.positions { @word_entries.any(entry => entry.key == word) }
 }
 
+pub proof fn Encoding.cards_are_sorted(self) {
+  require @is_whole()
+
+  claim @corpus.cards.strictly_sorted((a, b) => a.id < b.id)
+}
+
 spec fn has_cards(contents: [u8], entries: [Entry], cards: [Card]) -> Bool {
   entries.size == cards.size and every at in 0..cards.size {
     entries[at].key == cards[at].id and blocks.has_block(contents, entries[at].location, cards[at])

@@ -62,7 +62,7 @@ pub spec fn is_best_first(hits: [Hit]) -> Bool {
   }
 }
 
-spec fn are_matches(terms: [List<Matches>], cards: [Card], phrases: [List<Text>]) -> Bool {
+pub spec fn are_matches(terms: [List<Matches>], cards: [Card], phrases: [List<Text>]) -> Bool {
   terms.size == phrases.size
     and every at in 0..terms.size { corpus.lists_matches(terms[at], cards, phrases[at]) }
 }

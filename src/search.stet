@@ -1,7 +1,10 @@
 // Answers a search from a generation.
+part proofs/search
+
 import ./cards { Card }
-import ./generation { Generation }
-import ./ranking { Needs }
+import ./corpus { Matches }
+import ./generation { Encoding, Generation }
+import ./ranking { Hit, Needs, is_match }
 import ./words
 
 // The words of a phrase, or a single word.
@@ -15,17 +18,108 @@ pub data Found { card: Card, score: F64 }
 // `best` is at most `limit` of the `match_count` cards that match, with the best first.
 pub data Results { best: List<Found>, match_count: Size }
 
+// What a search of `cards` should give. It mentions no index, and no card that isn't in the list.
+pub spec fn is_answer(
+  results: Results,
+  cards: [Card],
+  terms: [Term],
+  needs: Needs,
+  limit: Int,
+) -> Bool {
+  best = results.best
+  results.match_count == cards.count(card => is_match(card, terms, needs))
+    and best.size == min(limit, results.match_count)
+    and every found in best {
+      cards.has(found.card)
+        and is_match(found.card, terms, needs)
+        and identical(found.score, score(found.card, cards, terms))
+    }
+    and every later in 0..best.size {
+      every earlier in 0..later { is_above(best[earlier], best[later].card, best[later].score) }
+    }
+    // The limit only cuts off the worst.
+    and every card in cards {
+      if is_match(card, terms, needs) and best.all(found => found.card != card) {
+        every found in best { is_above(found, card, score(card, cards, terms)) }
+      }
+    }
+}
+
+spec fn score(card: Card, cards: [Card], terms: [Term]) -> F64 {
+  ranking.bm25(card, cards, terms.sorted().deduped())
+}
+
+spec fn is_above(found: Found, other: Card, other_score: F64) -> Bool {
+  found.card.id != other.id
+    and not (found.score < other_score)
+    and if found.score == other_score { found.card.id < other.id }
+}
+
 pub fn run(generation: Generation, terms: [Term], needs: Needs, limit: Int) -> Results {
+  claim never uses files except [files.read]
+  claim every encoding: Encoding {
+    if succeeds and generation.is_from(encoding) {
+      is_answer(result, encoding.corpus.cards, terms, needs, limit)
+    }
+  }
+
   // A term counts once, and the order that terms are given in can't change how a score is rounded.
   var distinct_terms = terms.sorted()
   distinct_terms.dedup()
 
-  matches = distinct_terms.map(term => generation.spans().find(generation.positions_of(term), term))
+  hits = ranking.rank(generation.spans(), find_each(generation, distinct_terms), needs)
+  results = Results { best: fetch(generation, hits.first_items(limit)), match_count: hits.size }
+  prove every encoding: Encoding {
+    if generation.is_from(encoding) {
+      is_answer(results, encoding.corpus.cards, terms, needs, limit)
+    }
+  } by {
+    encoding.cards_are_sorted()
+    prove ranking.has_every_match(hits, encoding.corpus.cards, distinct_terms, needs)
+    best_hits_are_the_answer(
+      results, hits, encoding.corpus.cards, terms, distinct_terms, needs, limit,
+    )
+  }
 
-  hits = ranking.rank(generation.spans(), matches, needs)
-  best = hits.first_items(limit).map(hit => {
-    Found { card: generation.card_numbered(hit.card), score: hit.score }
-  })
+  results
+}
 
-  Results { best, match_count: hits.size }
+fn find_each(generation: Generation, terms: [Term]) -> List<List<Matches>> {
+  claim every encoding: Encoding {
+    if succeeds and generation.is_from(encoding) {
+      ranking.are_matches(result, encoding.corpus.cards, terms)
+    }
+  }
+
+  var matches = List<List<Matches>>()
+  for done, term in terms {
+    invariant every encoding: Encoding {
+      if generation.is_from(encoding) {
+        ranking.are_matches(matches, encoding.corpus.cards, terms[..done])
+      }
+    }
+
+    matches.push(generation.spans().find(generation.positions_of(term), term))
+  }
+
+  matches
+}
+
+fn fetch(generation: Generation, hits: [Hit]) -> List<Found> {
+  claim every encoding: Encoding {
+    if succeeds and generation.is_from(encoding) {
+      are_fetched(result, hits, encoding.corpus.cards)
+    }
+  }
+
+  var found = List<Found>()
+  for done, hit in hits {
+    invariant every encoding: Encoding {
+      if generation.is_from(encoding) { are_fetched(found, hits[..done], encoding.corpus.cards) }
+    }
+
+    found.push(Found { card: generation.card_numbered(hit.card), score: hit.score })
+  }
+
+  found
 }

@@ -1,0 +1,62 @@
+// Why the first hits of a ranking are a search's answer.
+part of search
+
+spec fn are_fetched(found: [Found], hits: [Hit], cards: [Card]) -> Bool {
+  found.size == hits.size and every at in 0..hits.size {
+    cards.get(hits[at].card) == found[at].card and identical(found[at].score, hits[at].score)
+  }
+}
+
+proof fn best_hits_are_the_answer(
+  results: Results,
+  hits: [Hit],
+  cards: [Card],
+  terms: [Term],
+  distinct: [Term],
+  needs: Needs,
+  limit: Int,
+) {
+  require cards.strictly_sorted((a, b) => a.id < b.id), limit >= 0
+  require distinct == terms.sorted().deduped()
+  require every term in terms { distinct.has(term) }, every term in distinct { terms.has(term) }
+  require ranking.is_best_first(hits), ranking.has_every_match(hits, cards, distinct, needs)
+  require results.match_count == hits.size
+  require are_fetched(results.best, hits[..min(limit, hits.size)], cards)
+
+  claim is_answer(results, cards, terms, needs, limit)
+
+  prove every card in cards {
+    is_match(card, terms, needs) == is_match(card, distinct, needs)
+  }
+
+  count_hits(hits, cards, terms, needs, cards.size)
+  prove every number, card in cards {
+    if is_match(card, terms, needs) and results.best.all(found => found.card != card) {
+      any at in results.best.size..hits.size { hits[at].card == number }
+    }
+  }
+}
+
+proof fn count_hits(hits: [Hit], cards: [Card], terms: [Term], needs: Needs, below: Int) {
+  require ranking.is_best_first(hits), 0 <= below <= cards.size
+  require every number, card in cards {
+    hits.any(hit => hit.card == number) == is_match(card, terms, needs)
+  }
+
+  decreases below
+
+  claim hits.count(hit => hit.card < below)
+    == cards[..below].count(card => is_match(card, terms, needs))
+
+  if below > 0 {
+    count_hits(hits, cards, terms, needs, below - 1)
+    one_more_hit(hits, below - 1)
+  }
+}
+
+proof fn one_more_hit(hits: [Hit], number: Int) {
+  require ranking.is_best_first(hits)
+
+  claim hits.count(hit => hit.card < number + 1)
+    == hits.count(hit => hit.card < number) + Int(hits.any(hit => hit.card == number))
+}
