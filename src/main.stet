@@ -1,6 +1,7 @@
 // The `cards` command. It exits with 1 if it refuses a request, with 2 for a wrong command line,
 // and with 3 if a file is damaged or can't be read or written.
 import cli
+import file_changes
 import io
 import system
 import ./blocks
@@ -9,6 +10,9 @@ import ./ranking
 import ./script
 import ./search
 import ./store
+
+// No other command changes a store, or any other file.
+claim never uses files except [files.read, store.publish, file_changes.remove_temps]
 
 // Keeps debate evidence cards in the folder STORE, and searches them.
 type Command =

@@ -6,8 +6,8 @@
 import file_changes
 import io
 import ./blocks { Damaged }
-import ./cards { Collection, Refusal }
-import ./generation { Generation }
+import ./cards { Card, Collection, Refusal }
+import ./generation { Encoding, Generation }
 import ./script { Step }
 
 pub data NothingPublished {}
@@ -20,7 +20,24 @@ pub data Published { number: generation.Number, card_count: Size }
 
 fn generation_path(folder: Path) -> Path { "{folder}/generation" }
 
+// Every read of the store's file so far has agreed with a file that `generation.encode` could
+// write.
+spec fn has_held(folder: Path, encoding: Encoding) -> Bool {
+  encoding.is_whole() and io.holds(generation_path(folder).display(), encoding.contents)
+}
+
+// The system has said that there's no such file. No other failure means that a store is empty.
+spec fn was_missing(folder: Path) -> Bool {
+  any io.open(path) failed error { path == generation_path(folder) and error.reason is :missing }
+}
+
 pub fn open(folder: Path) -> Generation {
+  claim (fails NothingPublished) == was_missing(folder)
+  claim if succeeds { result.name() == generation_path(folder).display() }
+  claim every encoding: Encoding {
+    if succeeds and has_held(folder, encoding) { result.is_from(encoding) }
+  }
+
   remove_leftovers(folder)
   file = io.open(generation_path(folder)) catch io.Error { reason: :missing, .. } {
     fail NothingPublished {}
@@ -40,6 +57,33 @@ fn remove_leftovers(folder: Path) {
   }
 }
 
+// Whether `card` is there once `steps` have been made to `before`. The last step on its id decides.
+spec fn is_there_after(card: Card, before: [Card], steps: [Step]) -> Bool {
+  step = steps.last() else return before.has(card)
+  match step.change {
+    :add(new) | :replace(new) if new.id == card.id => new == card
+    :delete(id) if id == card.id => false
+    else => is_there_after(card, before, steps[..steps.size - 1])
+  }
+}
+
+spec fn is_changed(after: [Card], before: [Card], steps: [Step]) -> Bool {
+  every card: Card { after.has(card) == is_there_after(card, before, steps) }
+}
+
+// Generation `number`, with `cards`, is the one that was read with all of `steps` made to it.
+spec fn follows_latest(number: Int, cards: [Card], folder: Path, steps: [Step]) -> Bool {
+  if was_missing(folder) {
+    number == 1 and is_changed(cards, [], steps)
+  } else {
+    every latest: Encoding {
+      if has_held(folder, latest) {
+        number == latest.number() + 1 and is_changed(cards, latest.corpus.cards, steps)
+      }
+    }
+  }
+}
+
 // Makes all of the changes to the latest generation, or none of them.
 pub fn publish(folder: Path, take steps: List<Step>) -> Published {
   // The store changes in one step, and only if every change was accepted.
@@ -52,6 +96,16 @@ pub fn publish(folder: Path, take steps: List<Step>) -> Published {
   ]
   claim io.save.calls.size <= 1
   claim before io.save(_, _, _) { Collection.apply never failed }
+
+  // What's saved is the next generation, with every change made and no other card touched.
+  claim before io.save(_, contents, _) {
+    any number: Int, cards: List<Card> {
+      generation.is_file_of(contents, number, cards)
+        and follows_latest(number, cards, folder, old steps)
+    }
+  }
+
+  claim before io.open(_) { io.lock returned _ }
 
   // It's only called published once a whole generation is safely on the disk.
   claim if succeeds {
@@ -71,18 +125,35 @@ pub fn publish(folder: Path, take steps: List<Step>) -> Published {
   Published { number, card_count: sorted_cards.size }
 }
 
-fn next_generation(folder: Path, take steps: List<Step>) -> (generation.Number, List<cards.Card>) {
+fn next_generation(folder: Path, take steps: List<Step>) -> (generation.Number, List<Card>) {
+  claim if succeeds { follows_latest(result.0, result.1, folder, old steps) }
+
   var number: generation.Number = 1, collection = Collection.new()
   if (some(open(folder)) catch NothingPublished {} { none }) is some(latest) {
     number = latest.number().checked_add(1) else fail Damaged {}
     collection = latest.collection()
   }
 
-  for step in take steps {
+  make_changes(edit collection, steps)
+  (number, collection.sorted_cards())
+}
+
+fn make_changes(edit collection: Collection, take steps: List<Step>) {
+  claim every before: List<Card>, card: Card {
+    if succeeds and (old collection).is_of(before) {
+      (collection.by_id.get(card.id) == card) == is_there_after(card, before, old steps)
+    }
+  }
+
+  for done, step in take steps {
+    invariant every before: List<Card>, card: Card {
+      if (old collection).is_of(before) {
+        (collection.by_id.get(card.id) == card) == is_there_after(card, before, (old steps)[..done])
+      }
+    }
+
     collection.apply(take step.change) catch refusal {
       fail Refused { line_number: step.line_number, refusal }
     }
   }
-
-  (number, collection.sorted_cards())
 }
