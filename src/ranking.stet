@@ -28,7 +28,9 @@ spec fn bm25_term(card: Card, cards: [Card], phrase: [Text]) -> F64 {
   idf = (1.0 + (real(cards.size - having) + 0.5) / (real(having) + 0.5)).ln()
   average = real(cards.sum(each => length(each))) / real(cards.size)
   times = real(times_in(card, phrase))
-  idf * (times * (1.2 + 1.0) / (times + 1.2 * (1.0 - 0.75 + 0.75 * (real(length(card)) / average))))
+  exact = idf
+    * (times * (1.2 + 1.0) / (times + 1.2 * (1.0 - 0.75 + 0.75 * (real(length(card)) / average))))
+  (exact * 1_099_511_627_776.0).round() / 1_099_511_627_776.0  // to the nearest 2^-40
 }
 
 // A claim's numbers have no limit, but every count in a real collection fits in an Int.
@@ -111,7 +113,7 @@ fn add_term(edit tallies: Map<Size, Tally>, spans: Spans, term: [Matches]) {
 
     relative_length = F64(spans.words_in(matches.card)) / average_length
     edit tally = tallies.get_or_insert(matches.card, Tally {})
-    tally.score += weight * strength(matches.count, relative_length)
+    tally.score += in_whole_steps(weight * strength(matches.count, relative_length))
     tally.terms_found += 1
   }
 }
@@ -153,6 +155,12 @@ fn best_first(tallies: Map<Size, Tally>, terms_needed: Int) -> List<Hit> {
   hits.sort_by(hit => (-hit.score, hit.card))
   hits
 }
+
+// A sum of floats depends on their order, so two cards with the same scores for different terms
+// might not tie. Multiples of 2^-40 add up exactly, as far as a score of 8,192.
+fn in_whole_steps(score: F64) -> F64 { (score * steps_per_point).round() / steps_per_point }
+
+const steps_per_point = F64(1 << 40)
 
 // This stays above zero, even for a term that every card has.
 fn rarity(cards_with_term: Int, card_count: Int) -> F64 {

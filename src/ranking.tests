@@ -30,6 +30,15 @@ test "a tie goes to the earlier card, whichever term found it" {
   expect order(search(["war", "peace"], ["peace", "war"])) == [0, 1]
 }
 
+test "cards that have the same counts of equally rare terms tie, whichever term has which" {
+  counts = [(1, 2, 3), (1, 3, 2), (2, 1, 3), (2, 3, 1), (3, 1, 2), (3, 2, 1)]
+  passages = counts.map(
+    ((ice, sea, war)) => "ice ".repeat(ice) + "sea ".repeat(sea) + "war ".repeat(war)
+  ) + ["other ".repeat(each(1..40))]
+  expect order(search(passages.map(passage => passage[..]), ["ice", "sea", "war"]))
+    == [0, 1, 2, 3, 4, 5]
+}
+
 test "a search can need every term" {
   passages = ["war", "war and peace", "peace", "neither"]
   expect order(search(passages, ["war", "peace"])) == [1, 0, 2]
