@@ -113,6 +113,19 @@ test "a search prints the best cards first, and how many match" with scenarios {
   })
 }
 
+test "the best ten are shown, and a tie goes by id and not by when a card was added"
+    with scenarios {
+  ids = ["A", "B", "a", "a-1", "a.1", "a1", "a10", "a2", "a_1", "b", "c"]
+  adds = ids.reversed().map(id => "add {id}\nsummary: s\ncitation: c\n> fog\n").join("")
+  with_store(() => {
+    best = "add z\nsummary: fog\ncitation: c\n> fog\n"
+    expect run_command("edit s", input: "{adds}{best}publish").exit_code == 0
+    expect found("fog").join(" ") == "z A B a a-1 a.1 a1 a10 a2 a_1"
+    expect run_command("search s fog").stdout.ends_with("\n10 of 12 matches\n")
+    expect found("a10").is_empty()  // An id isn't searched.
+  })
+}
+
 test "an argument with several words is a phrase" with scenarios {
   with_store(() => {
     expect found("sea level") == ["sea", "war", "ice"]

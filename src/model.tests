@@ -14,6 +14,7 @@ type Change = put(Id, Card) | delete(Id)
 type Ending = publish | abandon
 data Session { changes: List<Change>, ending: Ending }
 type Sessions = List<Session> where it.size <= 6
+type Limit = Int where 1 <= it <= 4
 type Query = List<Phrase> where 1 <= it.size <= 3
 
 fn spell(words: [Word], separator: Str) -> Text { words.map(word => word.name).join(separator) }
@@ -51,27 +52,39 @@ fn expected_lines(cards: Map<Id, Card>, query: Query, needs_all: Bool) -> Map<Te
     matched = phrases.count(phrase => card.count(phrase) > 0)
     if matched == 0 or (needs_all and matched < phrases.size) { continue }
 
+    // In sorted order, the same scores give the same sum, whichever phrases they're for.
     var sum = 0.0
-    for phrase in phrases { sum += score(card, cards.values(), phrase) }
+    for part in phrases.map(phrase => score(card, cards.values(), phrase)).sorted_by(part => part) {
+      sum += part
+    }
+
     lines["{id} (score {sum.to_fixed(4)})"] = sum
   }
 
   lines
 }
 
-fn search(store: Str, query: Query, needs_all: Bool) -> CommandResult {
+fn search(store: Str, query: Query, needs_all: Bool, options: Str = "") -> CommandResult {
   terms = query.map(phrase => spell(phrase, "-")).join(" ")
-  run_command("search {store} {terms}{if needs_all { " --all" } else { "" }}")
+  run_command("search {store} {terms}{if needs_all { " --all" } else { "" }}{options}")
 }
 
-fn expect_model_results(cards: Map<Id, Card>, query: Query, needs_all: Bool) {
+fn expect_model_results(cards: Map<Id, Card>, query: Query, needs_all: Bool, limit: Limit) {
   expected = expected_lines(cards, query, needs_all)
   result = search("s", query, needs_all)
   lines = result.stdout.lines().filter(line => line.contains("(score")).map(line => copy line[3..])
   expect result.exit_code == 0 and lines.sorted() == expected.keys().sorted()
 
-  // The model rounds differently, so it can't say which of two equal scores comes first.
-  for at in 1..lines.size { expect expected[lines[at - 1]] > expected[lines[at]] - 1e-12 }
+  // The model rounds differently, so it can't say which of two nearly equal scores comes first.
+  for at in 1..lines.size {
+    expect expected[lines[at - 1]] > expected[lines[at]] - 1e-12
+    if expected[lines[at - 1]] == expected[lines[at]] { expect lines[at - 1] < lines[at] }
+  }
+
+  shown = min(limit, lines.size)
+  best = result.stdout.lines()[..3 * shown].map(line => "{line}\n").join("")
+  expect search("s", query, needs_all, " --limit {limit}")
+    == CommandResult { stdout: "{best}{shown} of {lines.size.with_noun("match", "matches")}\n" }
 }
 
 // Makes the changes in `cards`, and returns the lines that ask the program for them.
@@ -94,6 +107,7 @@ test "after any history, a search agrees with the model and with a fresh store" 
   sessions: Sessions,
   query: Query,
   needs_all: Bool,
+  limit: Limit,
 ) with scenarios {
   scenarios.run(program.main, autostart: false, () => {
     var published = Map<Id, Card>(), publish_count = 1
@@ -112,7 +126,7 @@ test "after any history, a search agrees with the model and with a fresh store" 
           expect run_command("edit s", input: input).exit_code == Int(not input.is_empty())
       }
 
-      expect_model_results(published, query, needs_all)
+      expect_model_results(published, query, needs_all, limit)
     }
 
     // Empty publishes bring the fresh store to the same number, so that even the bytes have to
