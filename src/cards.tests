@@ -22,3 +22,9 @@ test "an id is one word that can't be taken for an option" {
   expect is_id("Hansen-2023_v1.2")
   expect not is_id(each("", "two words", "-x", "é", "a\tb"))
 }
+
+test "an id has just letters, digits and three marks" {
+  allowed = "abcdefghijklmnopqrstuvwxyzABCDEFGHIJKLMNOPQRSTUVWXYZ0123456789._-"
+  char = Char(u8(each(0..256)))
+  expect is_id("a{char}") == allowed.char_list().has(char)
+}

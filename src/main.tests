@@ -59,6 +59,28 @@ test "one bad change stops those around it from being published" with scenarios 
   })
 }
 
+test "a mistake stops an edit, and what it published before that stays" with scenarios {
+  with_store(() => {
+    expect run_command(
+      "edit s",
+      input: "delete ice\npublish\ndelete fog\npublish\ndelete war\npublish",
+    )
+      == CommandResult {
+        ..failed(1, "line 3: there's no card fog"),
+        stdout: "published generation 2: 2 cards\n",
+      }
+
+    expect found("ng") == ["sea", "war"]
+  })
+}
+
+test "an input with no changes doesn't even make a store" with scenarios {
+  on_empty_machine(() => {
+    expect run_command("edit s", input: each("", "\n# publish\n")) == printed("")
+    expect file_names().is_empty()
+  })
+}
+
 test "changes with no publish after them are dropped" with scenarios {
   with_store(() => {
     expect run_command("edit s", input: "delete ice\n")
@@ -236,6 +258,22 @@ test "two coaches who publish at once act as if they took turns" with scenarios 
   })
 }
 
+test "a session's changes are made to the newest generation, and not the one that it saw"
+    with scenarios {
+  with_store(() => {
+    session = start_command("edit s")
+    session.type_text("publish\n{card("replace", "sea", "Later.")}")
+    wait_for(1m, () => session.stdout() == "published generation 2: 3 cards\n")
+    other = "{card("replace", "sea", "Earlier.")}{card("add", "fog", "Fog.")}delete war\npublish"
+    expect run_command("edit s", input: other).exit_code == 0
+
+    session.type_text("publish\ndelete war\npublish\n")
+    expect session.wait_for_exit(1m) == 1
+    expect run_command("export s").stdout
+      == "{card("add", "fog", "Fog.")}\n{card("add", "ice", "Sea ice melts, and melts fast.")}\n{card("add", "sea", "Later.")}\npublish\n"
+  })
+}
+
 test "two coaches can start the same store at once" with scenarios {
   on_empty_machine(() => {
     check_concurrent(
@@ -291,6 +329,37 @@ test "with any byte damaged, check says so, and no command prints anything wrong
         expect [answers[place], failed(3, damaged)].has(run_command(command))
       }
     }
+  })
+}
+
+test "with any byte damaged, a publish keeps every card as it was, or saves nothing"
+    with scenarios {
+  with_store(() => {
+    intact = read_file_bytes("s/generation") else panic("the store has no file")
+    expect run_command("edit s", input: "publish").exit_code == 0
+    next = read_file_bytes("s/generation")
+
+    for at in 0..intact.size {
+      var contents = copy intact
+      contents[at] ^= 0x10
+      write_file("s/generation", contents)
+      result = run_command("edit s", input: "publish")
+      if result.exit_code == 0 {
+        expect read_file_bytes("s/generation") == next
+      } else {
+        expect result == failed(3, damaged) and read_file_bytes("s/generation") == contents
+      }
+    }
+  })
+}
+
+test "a publish on a full disk isn't called published" with scenarios {
+  with_store(() => {
+    scenarios.set_disk_fault(:full)
+    expect run_command("edit s", input: second_changes)
+      == failed(3, "generation 2 may not have been published: s/generation: the disk is full")
+    scenarios.set_disk_fault(:ok)
+    expect run_command("status s") == printed("generation 1: 3 cards, 28 words\n")
   })
 }
 

@@ -32,6 +32,28 @@ test "a passage keeps its lines, even those that look like commands" {
     == [[:add(Card { id: "a", summary: "s", citation: "c", passage })]]
 }
 
+test "no line of a long passage is lost, and no change of a long list" {
+  lines = List.filled_by(2000, n => "line {n}")
+  card = Card { id: "a", summary: "s", citation: "c", passage: lines.join("\n") }
+  ids: List<Id> = List.filled_by(2000, n => Id.of("c{n}") else panic("it's a valid id"))
+  text = "add a\nsummary: s\ncitation: c\n"
+    + lines.map(line => "> {line}\n").join("")
+    + ids.map(id => "delete {id}\n").join("")
+  expect read_all("{text}publish") == [[Change.add(card)] + ids.map(id => Change.delete(id))]
+  expect read_all("add a\n{card_lines(card)}publish") == [[:add(card)]]
+}
+
+test "a line loses its outer spaces, and may have a tab but no other control character" {
+  expect read_all("  add a \n\tsummary:  s\tt \n citation: c\n > p \n publish ")
+    == [[:add(Card { id: "a", summary: "s\tt", citation: "c", passage: "p" })]]
+
+  for code in 0..0xa0 {
+    if code is 0..=8 | 11..=31 | 0x7f..=0x9f {
+      expect_mistake("add a\n> p{Char(u8(code))}q", 2, :control_character)
+    }
+  }
+}
+
 test "each mistake names its line" {
   expect_mistake(['\n', 0xff], 2, :not_utf8)
   expect_mistake("add a\n> \u{1b}[2J", 2, :control_character)
