@@ -7,8 +7,19 @@ import unicode
 // The words of `text` in order, in lower case and without accents. A word is a run of letters and
 // digits, in any script.
 pub fn split(text: Str) -> List<Text> {
+  claim if text.is_ascii() {
+    result.map(word => word.bytes) == ascii_words([], text.bytes)
+  }
+
   var words = List<Text>(), word = ""
   for char in text.chars {
+    invariant if text.is_ascii() {
+      word.is_ascii()
+        and _rest.is_ascii()
+        and words.map(each => each.bytes) + ascii_words(word.bytes, _rest.bytes)
+          == ascii_words([], text.bytes)
+    }
+
     if is_in_word(char) {
       word.push_char(char.lower_ascii())
     } else if not is_invisible(char) {
@@ -18,6 +29,19 @@ pub fn split(text: Str) -> List<Text> {
 
   move_word(edit word, edit words)
   words
+}
+
+// The runs of letters and digits in `rest`, in lower case. `begun` goes before the first.
+spec fn ascii_words(begun: [u8], rest: [u8]) -> [[u8]] {
+  decreases rest.size
+
+  ended = if begun.is_empty() { [] } else { [begun] }
+  byte = rest.first() else return ended
+  if byte.is_letter() or byte.is_digit() {
+    ascii_words(begun + [byte.lower_ascii()], rest[1..])
+  } else {
+    ended + ascii_words([], rest[1..])
+  }
 }
 
 // What `split` returns, for claims. They can only rely on a call that might run out of memory if
