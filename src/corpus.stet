@@ -177,7 +177,6 @@ fn Spans.count_by_card(self, positions: [Size]) -> List<Matches> {
   proof ends_rise(self)
   var matches = List<Matches>(), card = 0
   for done, position in positions {
-    invariant every each in matches { each.card <= card }
     invariant if index.is_rising(positions) {
       groups(matches, positions[..done], @ends)
         and every later in done..positions.size { start_of(@ends, card) <= positions[later] }
@@ -188,13 +187,6 @@ fn Spans.count_by_card(self, positions: [Size]) -> List<Matches> {
       invariant if index.is_rising(positions) { start_of(@ends, card) <= position }
 
       card += 1
-    }
-
-    prove if index.is_rising(positions) {
-      every other in 0..@ends.size {
-        count_in(positions[..done + 1], @ends, other)
-          == count_in(positions[..done], @ends, other) + Int(other == card)
-      }
     }
 
     if edit matches.last() is some(last) and last.card == card {

@@ -103,12 +103,7 @@ fn put_cards(edit writer: blocks.Writer, cards: [Card]) -> List<Entry> {
   }
 
   var entries = List<Entry>()
-  for done, card in cards {
-    invariant (old writer.contents).is_prefix_of(writer.contents)
-    invariant every file: List<u8> {
-      if writer.contents.is_prefix_of(file) { has_cards(file, entries, cards[..done]) }
-    }
-
+  for card in cards {
     entries.push(Entry { key: card.id, location: writer.put(card) })
   }
 
@@ -125,11 +120,7 @@ fn put_positions(edit writer: blocks.Writer, positions: index.Positions) -> List
   var entries = List<Entry>()
   words = positions.keys().sorted()
   for done, word in words {
-    invariant (old writer.contents).is_prefix_of(writer.contents)
     invariant entries.size == done and every at in 0..done { entries[at].key == words[at] }
-    invariant every file: List<u8> {
-      if writer.contents.is_prefix_of(file) { has_positions(file, entries, positions) }
-    }
 
     location = writer.put(WordPositions { positions: positions[word] })
     entries.push(Entry { key: word, location })

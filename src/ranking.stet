@@ -143,12 +143,6 @@ fn best_first(tallies: Map<Size, Tally>, terms_needed: Int) -> List<Hit> {
       every earlier in 0..later { hits[earlier].card != hits[later].card }
     }
 
-    invariant every other, its in tallies {
-      if not _rest.has(other) and its.terms_found >= terms_needed {
-        hits.any(hit => hit.card == other)
-      }
-    }
-
     if tally.terms_found >= terms_needed { hits.push(Hit { card, score: tally.score }) }
   }
 

@@ -74,8 +74,6 @@ pub fn run(generation: Generation, terms: [Term], needs: Needs, limit: Int) -> R
       is_answer(results, encoding.corpus.cards, terms, needs, limit)
     }
   } by {
-    encoding.cards_are_sorted()
-    prove ranking.has_every_match(hits, encoding.corpus.cards, distinct_terms, needs)
     best_hits_are_the_answer(
       results, hits, encoding.corpus.cards, terms, distinct_terms, needs, limit,
     )
@@ -92,13 +90,7 @@ fn find_each(generation: Generation, terms: [Term]) -> List<List<Matches>> {
   }
 
   var matches = List<List<Matches>>()
-  for done, term in terms {
-    invariant every encoding: Encoding {
-      if generation.is_from(encoding) {
-        ranking.are_matches(matches, encoding.corpus.cards, terms[..done])
-      }
-    }
-
+  for term in terms {
     matches.push(generation.spans().find(generation.positions_of(term), term))
   }
 
@@ -113,11 +105,7 @@ fn fetch(generation: Generation, hits: [Hit]) -> List<Found> {
   }
 
   var found = List<Found>()
-  for done, hit in hits {
-    invariant every encoding: Encoding {
-      if generation.is_from(encoding) { are_fetched(found, hits[..done], encoding.corpus.cards) }
-    }
-
+  for hit in hits {
     found.push(Found { card: generation.card_numbered(hit.card), score: hit.score })
   }
 

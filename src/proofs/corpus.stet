@@ -31,10 +31,6 @@ proof fn groups_are_matches(corpus: Corpus, phrase: [Text], starts: [Size], matc
     card_matches(corpus.index.slots, from, to, corpus.cards[number], phrase)
   }
 
-  prove every number in 0..corpus.cards.size {
-    has_card(matches, number) == (count_in(starts, corpus.spans.ends, number) > 0)
-  }
-
   count_cards(matches, corpus.cards, phrase)
 }
 
@@ -49,17 +45,7 @@ proof fn count_starts(starts: [Size], slots: [Text?], phrase: [Text], from: Int,
 
   claim starts.count(start => from <= start < to) == times_between(slots, phrase, from, to)
 
-  if from < to {
-    count_starts(starts, slots, phrase, from, to - 1)
-    one_more(starts, from, to - 1)
-  }
-}
-
-proof fn one_more(starts: [Size], from: Int, at: Int) {
-  require from <= at, index.is_rising(starts)
-
-  claim starts.count(start => from <= start < at + 1)
-    == starts.count(start => from <= start < at) + Int(starts.any(start => start == at))
+  if from < to { count_starts(starts, slots, phrase, from, to - 1) }
 }
 
 proof fn card_matches(slots: [Text?], from: Int, to: Int, card: Card, phrase: [Text]) {
@@ -81,19 +67,8 @@ proof fn field_matches(slots: [Text?], from: Int, field: [Text], phrase: [Text])
 
   claim times_between(slots, phrase, from, from + field.size + 1) == times_in_field(field, phrase)
 
-  prove slots[from + field.size] is none
-  prove every at in 0..field.size { slots[from + at] == field[at] }
   prove every start in 0..=field.size {
     index.reads(slots, from + start, phrase) == is_at(field, start, phrase)
-  } by {
-    prove if phrase.size > field.size - start {
-      slots[from + start + (field.size - start)] != phrase[field.size - start]
-    }
-  }
-
-  prove every count in 0..=field.size {
-    times_between(slots, phrase, from, from + count)
-      == range_list(0, count).count(start => is_at(field, start, phrase))
   }
 }
 

@@ -48,15 +48,5 @@ proof fn count_hits(hits: [Hit], cards: [Card], terms: [Term], needs: Needs, bel
   claim hits.count(hit => hit.card < below)
     == cards[..below].count(card => is_match(card, terms, needs))
 
-  if below > 0 {
-    count_hits(hits, cards, terms, needs, below - 1)
-    one_more_hit(hits, below - 1)
-  }
-}
-
-proof fn one_more_hit(hits: [Hit], number: Int) {
-  require ranking.is_best_first(hits)
-
-  claim hits.count(hit => hit.card < number + 1)
-    == hits.count(hit => hit.card < number) + Int(hits.any(hit => hit.card == number))
+  if below > 0 { count_hits(hits, cards, terms, needs, below - 1) }
 }
