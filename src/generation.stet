@@ -23,7 +23,8 @@ data WordPositions { positions: List<Size> }
 
 WordPositions is Bytes { is_saved = true }
 
-// A file's bytes, and what `encode` made them from.
+// A file's bytes, and what `encode` made them from. Only claims use it: `encode` shows that its
+// file has one, and each reader says what it returns for any that the file has.
 pub type Encoding {
   pub contents: List<u8>,
   pub corpus: Corpus,
@@ -43,12 +44,6 @@ pub spec fn Encoding.is_whole(self) -> Bool {
     and has_cards(@contents, @card_entries, @corpus.cards)
     and has_positions(@contents, @word_entries, @corpus.index.positions)
     and every word, _ in @corpus.index.positions { @word_entries.any(entry => entry.key == word) }
-}
-
-pub proof fn Encoding.cards_are_sorted(self) {
-  require @is_whole()
-
-  claim @corpus.cards.strictly_sorted((a, b) => a.id < b.id)
 }
 
 spec fn has_cards(contents: [u8], entries: [Entry], cards: [Card]) -> Bool {
@@ -98,16 +93,13 @@ pub fn encode(number: Number, sorted_cards: [Card]) -> List<u8> {
 
 fn put_cards(edit writer: blocks.Writer, cards: [Card]) -> List<Entry> {
   claim (old writer.contents).is_prefix_of(writer.contents)
+
+  // The blocks are in the finished file, whatever is written after them.
   claim every file: List<u8> {
     if writer.contents.is_prefix_of(file) { has_cards(file, result, cards) }
   }
 
-  var entries = List<Entry>()
-  for card in cards {
-    entries.push(Entry { key: card.id, location: writer.put(card) })
-  }
-
-  entries
+  cards.map(card => Entry { key: card.id, location: writer.put(card) })
 }
 
 fn put_positions(edit writer: blocks.Writer, positions: index.Positions) -> List<Entry> {

@@ -89,12 +89,7 @@ fn find_each(generation: Generation, terms: [Term]) -> List<List<Matches>> {
     }
   }
 
-  var matches = List<List<Matches>>()
-  for term in terms {
-    matches.push(generation.spans().find(generation.positions_of(term), term))
-  }
-
-  matches
+  terms.map(term => generation.spans().find(generation.positions_of(term), term))
 }
 
 fn fetch(generation: Generation, hits: [Hit]) -> List<Found> {
@@ -104,10 +99,5 @@ fn fetch(generation: Generation, hits: [Hit]) -> List<Found> {
     }
   }
 
-  var found = List<Found>()
-  for hit in hits {
-    found.push(Found { card: generation.card_numbered(hit.card), score: hit.score })
-  }
-
-  found
+  hits.map(hit => Found { card: generation.card_numbered(hit.card), score: hit.score })
 }
