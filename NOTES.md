@@ -17,6 +17,7 @@
 4. A phrase finds every card that has its words adjacent and in order, and no other card.
 5. Rare words and repeated matches count for more, and the best card comes first.
 6. If the files are damaged, I'm told so. I never get wrong results from them.
+7. A store that an earlier build published gives the same answers, or is refused as another format.
 
 ## Other rules that a user would notice
 - An id is made of ASCII letters, digits, `.`, `_` and `-`, and doesn't start with `-`. Its case counts,
@@ -37,5 +38,7 @@
 - A phrase may span punctuation and a passage's lines, but not two parts of a card. Matches that
   overlap each count.
 - A phrase is scored as one term, by how many cards have the whole phrase. A term that's repeated in a
-  search counts once. Equal scores are in order of id.
+  search counts once. Equal scores are in order of id, by ASCII code. Scores are compared before
+  they're rounded for printing.
+- A store in another format is refused by every command, even `export`.
 - A search that finds nothing succeeds.

@@ -68,23 +68,47 @@ So a publish costs as much as the whole collection, however small the change. Wi
 
 ## What's proved
 
-- The index in memory lists each word that it's given at just the places where that word is. A phrase
-  is found in it wherever its words are adjacent and in order within one field, and nowhere else.
-- A change does what it says to its own card, and nothing to any other. It's refused just when it adds
-  an id that's taken, or replaces or deletes one that isn't there.
-- A collection's sorted list of cards has each of its cards once, and no other. It's the same for the
-  same cards, whatever was added, replaced or deleted before.
-- A publish saves at most one file, and none if a change was refused. It succeeds only after a durable
-  save of a newly encoded generation has.
+- **A search** gives just the cards that match: those with any term, or with `--all`, every term. A
+  card has a term if its words are adjacent and in order anywhere in one field, however long. The
+  number of matches is exact, no card comes twice or after one with a lower score, equal scores are
+  in order of id, and the limit cuts off only the worst.
+- **A score** is BM25 of the published cards' text alone, so a deleted or replaced card is in no count
+  or length. The sorted list of cards is the same for the same cards, whatever came before.
+- **A change** does what it says to its own card, and nothing to any other. It's refused just when it
+  adds an id that's taken, or replaces or deletes one that isn't there.
+- **A publish** saves the generation that it read, with all of its changes made in order, and the next
+  number. It starts from no cards only if the system says that the file is missing. It saves at most
+  one file, and none if a change was refused, and succeeds only after a durable save. Nothing else
+  changes a file, apart from removing a killed publish's leftovers.
+- **The file** has every card and the whole index. Reading gives back the card with an id, all the
+  cards, and each word's positions, as they were written.
+- **ASCII text** splits into its runs of letters and digits, in lower case.
+
+Where those proofs stop:
+- They run from a list of changes to the bytes that are saved, and from a file and a list of terms to
+  the results. Reading the input and the command line, and printing, are outside them.
+- What's said of reading, searching and the generation that a publish builds on supposes that the file
+  reads as this format's writer left it. It says nothing of a damaged file.
+- They're about commands that succeed, and don't show that a fair one does.
+- For text that isn't all ASCII, "its words" are whatever the splitter returns.
+- A score is what the formula gives in floats, with each term's part rounded to a multiple of 2^-40.
+  They don't show that it's a positive number, or that it grows with rarity and repeats.
 
 ## What's only tested
 
 - Recovery: simulated kills, power cuts and disk failures at each file operation of a publish, and
   real kills of the built program.
 - Two coaches who publish at once, and a search during a publish.
-- Scores and their order, from the command line to what's printed. After random histories they're
-  compared with a model that has no index, and the file is compared with a fresh store's.
-- That a publish applies every change, and builds the generation from that sorted list alone.
-- Splitting words, reading changes, writing and reading the file, and telling which card a match is in.
+- Whole commands, from the input to what's printed. After random histories, results, ties and limits
+  are compared with a model that has no index, and the file is compared with a fresh store's.
+- That rare words and repeated matches count for more.
+- That a store from an earlier build gives the same answers. src/golden has one of 300 cards, and a
+  checksum pins how each Unicode character is split and folded.
+- Splitting text that isn't ASCII: which characters end a word, for all of Unicode, and samples of
+  case and accents.
+- Reading changes, and `export`, `status` and `check`.
+- Damage. Tests damage each byte of a file in turn, and then read it, check it and publish on it.
 
-Every block's checksum is checked each time that it's read. Tests damage each byte of a file in turn.
+## What's checked at run time
+
+A block's checksum is checked each time that it's read, and the format's mark when the file is opened.
