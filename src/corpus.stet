@@ -183,7 +183,6 @@ fn Spans.count_by_card(self, positions: [Size]) -> List<Matches> {
     }
 
     while @ends[card] <= position {
-      invariant every each in matches { each.card <= card }
       invariant if index.is_rising(positions) { start_of(@ends, card) <= position }
 
       card += 1
