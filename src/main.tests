@@ -363,6 +363,18 @@ test "a publish on a full disk isn't called published" with scenarios {
   })
 }
 
+test "a generation that status shows after a failed publish survives a power cut" with scenarios {
+  with_store(() => {
+    scenarios.set_disk_fault(:error_after(2))  // The last sync fails, just after the rename.
+    expect run_command("edit s", input: second_changes).stderr.contains("may not have been")
+    scenarios.set_disk_fault(:ok)
+    expect run_command("status s") == printed("generation 2: 3 cards, 26 words\n")
+
+    scenarios.main_host().edit_disk(disk => disk.restart(each(0..9)))
+    expect run_command("status s") == printed("generation 2: 3 cards, 26 words\n")
+  })
+}
+
 test "a publish repairs a damaged index if the cards are whole" with scenarios {
   with_store(() => {
     var contents = read_file_bytes("s/generation") else panic("the store has no file")
