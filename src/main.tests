@@ -375,6 +375,19 @@ test "a generation that status shows after a failed publish survives a power cut
   })
 }
 
+test "however a publish ends, the generation that status or check then names is there to stay"
+    with scenarios {
+  command = each("status s", "check s")
+  with_store(() => {
+    _ = simulate(only: [:crash, :error], () => run_command("edit s", input: second_changes))
+    confirmed = run_command(command)
+    expect confirmed.exit_code == 0
+
+    scenarios.main_host().edit_disk(disk => disk.restart(0))  // All that wasn't synced is lost.
+    expect run_command(command) == confirmed
+  })
+}
+
 test "a publish repairs a damaged index if the cards are whole" with scenarios {
   with_store(() => {
     var contents = read_file_bytes("s/generation") else panic("the store has no file")
