@@ -29,8 +29,10 @@
 - `edit` stops at its first mistake. What it published before that stays published.
 - A `publish` with no changes still makes a generation, which repairs a damaged index if the cards are
   whole. An input with no changes and no `publish` does nothing, and succeeds.
-- If the disk fails during a publish, `edit` says that the generation may not have been published, and
-  `status` shows whether it was.
+- If the disk fails during a publish, `edit` says that the generation may not have been published.
+  After that or a kill, `status` shows whether it was. `status` and `check` first make sure that a
+  power cut can't undo the generation that they name, and fail if the disk won't sync. Other commands
+  may see a generation just before it's safe.
 - No old generation is kept. A file that a killed publish left is removed by the next command.
 - A word is a run of letters and digits, so `China's` is `china` and `s`, and `cap-and-trade` is a
   phrase. Nothing is stemmed or left out. Text without spaces, such as Chinese, splits only at

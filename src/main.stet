@@ -12,7 +12,7 @@ import ./search
 import ./store
 
 // No other command changes a store, or any other file.
-claim never uses files except [files.read, store.publish, file_changes.remove_temps]
+claim never uses files except [files.read, store.publish, file_changes.remove_temps, io.sync_parent]
 
 // Keeps debate evidence cards in the folder STORE, and searches them.
 type Command =
@@ -78,14 +78,14 @@ fn print_export(folder: Path) {
 }
 
 fn print_status(folder: Path) {
-  latest = store.open(folder)
+  latest = store.open_durable(folder)
   card_count = latest.spans().card_count().with_noun("card", "cards")
   word_count = latest.spans().word_count().with_noun("word", "words")
   Console.print("generation {latest.number()}: {card_count}, {word_count}")
 }
 
 fn check_store(folder: Path) {
-  latest = store.open(folder)
+  latest = store.open_durable(folder)
   latest.check()
   Console.print("generation {latest.number()} is intact")
 }

@@ -1,4 +1,5 @@
 // These tests run the real main on a simulated machine.
+import file_details
 import server/scenarios {
   CommandResult, check_all_or_nothing, check_concurrent, read_file_bytes, run_command,
   start_command, wait_for, write_file,
@@ -385,6 +386,30 @@ test "however a publish ends, the generation that status or check then names is 
 
     scenarios.main_host().edit_disk(disk => disk.restart(0))  // All that wasn't synced is lost.
     expect run_command(command) == confirmed
+  })
+}
+
+test "a disk that won't sync confirms nothing, but its cards can still be read" with scenarios {
+  with_store(() => {
+    readers = ["export s", "show s ice", "search s sea"]
+    answers = readers.map(command => run_command(command))
+    scenarios.set_disk_fault(:error_after(0))
+    expect run_command(each("status s", "check s"))
+      == failed(3, "s/generation: the system reported an error")
+    expect readers.map(command => run_command(command)) == answers
+  })
+}
+
+test "a store that can't be written to can be read by every command" with scenarios {
+  with_store(() => {
+    answers = reads.map(command => run_command(command))
+    scenarios.main_host().run_function(() => {
+      file_details.chmod("s/generation", 0o444)
+      file_details.chmod("s", 0o555)
+    })
+
+    expect reads.map(command => run_command(command)) == answers
+    expect run_command("edit s", input: "publish").exit_code == 3
   })
 }
 

@@ -46,6 +46,18 @@ pub fn open(folder: Path) -> Generation {
   Generation.open(file)
 }
 
+// Opens a generation that a power cut can't take back. A publish that's stopped just after its
+// rename leaves one that can be read, but isn't yet safe. Searches don't wait for the disk like
+// this, and cards can still be exported from a disk that won't sync.
+pub fn open_durable(folder: Path) -> Generation {
+  // A sync that came first could miss a publish in between.
+  claim after open(_) returned _ { fails or io.sync_parent(generation_path(folder)) returned _ }
+
+  latest = open(folder)
+  io.sync_parent(generation_path(folder))
+  latest
+}
+
 // A publish that's killed can leave its half-written file behind, under a hidden name that nothing
 // reads. This leaves alone one that's still being written.
 fn remove_leftovers(folder: Path) {
