@@ -30,3 +30,11 @@ expect_output '1. seas (score 0.6856)
    Warming floods coastal cities
    Okafor, Coastal Review, 2024
 1 of 1 match' search evidence "sea level"
+
+# Output that's lost counts as a file that can't be written.
+for command in 'search evidence sea' 'edit evidence' 'status evidence' 'check evidence' \
+    'show evidence seas' 'export evidence' --help; do
+  code=0
+  echo publish | "$PROGRAM" $command > /dev/full 2> errors || code=$?
+  [ "$code" = 3 ] || { echo "$command exited with $code when its output was lost"; exit 1; }
+done
