@@ -113,6 +113,9 @@ fn describe(refusal: cards.Refusal) -> Text {
 }
 
 fn main() -> u8 {
+  // Prints can't fail, and the runtime would turn a 0 into 101 if any had been lost.
+  claim if result == 0 { last Stdout.flush returned :done }
+
   command = cli.read<Command>("cards") catch e { return cli.report(e) }
   run(command) catch failure {
     return match failure {
