@@ -44,3 +44,5 @@
   they're rounded for printing.
 - A store in another format is refused by every command, even `export`.
 - A search that finds nothing succeeds.
+- If its output can't be written, `edit` still makes every publish, and then exits with 3. A closed
+  pipe, as with `| head`, ends any command as a kill would.

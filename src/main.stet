@@ -112,11 +112,9 @@ fn describe(refusal: cards.Refusal) -> Text {
   }
 }
 
-fn main() -> u8 {
-  // Prints can't fail, and the runtime would turn a 0 into 101 if any had been lost.
-  claim if result == 0 { last Stdout.flush returned :done }
-
-  command = cli.read<Command>("cards") catch e { return cli.report(e) }
+fn run_and_report() -> u8 {
+  // If `read` printed the help, it would end the program before main could check the output.
+  command = cli.read<Command>("cards", prints_help: false) catch e { return cli.report(e) }
   run(command) catch failure {
     return match failure {
       BadRequest(:no_words(term)) => report(2, "the term '{term}' has no words in it")
@@ -133,4 +131,16 @@ fn main() -> u8 {
   }
 
   0
+}
+
+fn main() -> u8 {
+  // Prints can't fail, and the runtime would turn a 0 into 101 if any had been lost.
+  claim if result == 0 { last Stdout.flush returned :done }
+
+  exit_code = run_and_report()
+  if exit_code == 0 and Stdout.flush() is not :done {
+    return report(3, "the command finished, but its output couldn't be written")
+  }
+
+  exit_code
 }
