@@ -80,7 +80,23 @@ spec fn is_there_after(card: Card, before: [Card], steps: [Step]) -> Bool {
 }
 
 spec fn is_changed(after: [Card], before: [Card], steps: [Step]) -> Bool {
-  every card: Card { after.has(card) == is_there_after(card, before, steps) }
+  are_allowed(steps, before)
+    and every card: Card { after.has(card) == is_there_after(card, before, steps) }
+}
+
+// Each step adds an id that's free by then, or replaces or deletes one that's there.
+spec fn are_allowed(steps: [Step], before: [Card]) -> Bool {
+  every at, step in steps {
+    match step.change {
+      :add(card) => not is_taken_after(card.id, before, steps[..at])
+      :replace(card) => is_taken_after(card.id, before, steps[..at])
+      :delete(id) => is_taken_after(id, before, steps[..at])
+    }
+  }
+}
+
+spec fn is_taken_after(id: Text, before: [Card], steps: [Step]) -> Bool {
+  any card: Card { card.id == id and is_there_after(card, before, steps) }
 }
 
 // Generation `number`, with `cards`, is the one that was read with all of `steps` made to it.
@@ -151,6 +167,10 @@ fn next_generation(folder: Path, take steps: List<Step>) -> (generation.Number, 
 }
 
 fn make_changes(edit collection: Collection, take steps: List<Step>) {
+  claim every before: List<Card> {
+    if (old collection).is_of(before) { succeeds == are_allowed(old steps, before) }
+  }
+
   claim every before: List<Card>, card: Card {
     if succeeds and (old collection).is_of(before) {
       (collection.by_id.get(card.id) == card) == is_there_after(card, before, old steps)
@@ -158,6 +178,10 @@ fn make_changes(edit collection: Collection, take steps: List<Step>) {
   }
 
   for done, step in take steps {
+    invariant every before: List<Card> {
+      if (old collection).is_of(before) { are_allowed((old steps)[..done], before) }
+    }
+
     invariant every before: List<Card>, card: Card {
       if (old collection).is_of(before) {
         (collection.by_id.get(card.id) == card) == is_there_after(card, before, (old steps)[..done])
