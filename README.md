@@ -80,13 +80,15 @@ So a publish costs as much as the whole collection, however small the change. Wi
   number. It starts from no cards only if the system says that the file is missing. It saves at most
   one file, and none if a change was refused, and succeeds only after a durable save. Nothing else
   changes a file, apart from removing a killed publish's leftovers.
+- **Only a `publish` line** leads to a publish, which gets just the changes that the reader handed over
+  for that line. That those are the ones that the coach wrote is only tested.
 - **The file** has every card and the whole index. Reading gives back the card with an id, all the
   cards, and each word's positions, as they were written.
 - **ASCII text** splits into its runs of letters and digits, in lower case.
 
 Where those proofs stop:
 - They run from a list of changes to the bytes that are saved, and from a file and a list of terms to
-  the results. Reading the input and the command line, and printing, are outside them.
+  the results. Reading cards and the command line, and what's printed, are outside them.
 - What's said of reading, searching and the generation that a publish builds on supposes that the file
   reads as this format's writer left it. It says nothing of a damaged file.
 - They're about commands that succeed, and don't show that a fair one does.

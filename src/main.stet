@@ -11,8 +11,13 @@ import ./script
 import ./search
 import ./store
 
-// No other command changes a store, or any other file.
+// Only a publish changes a store, or any other file, apart from tidying up.
 claim never uses files except [files.read, store.publish, file_changes.remove_temps, io.sync_parent]
+
+// Nothing is published but the changes that a `publish` line has just handed over.
+claim before store.publish(_, steps) {
+  last script.Reader.read_line returned some(asked_for) and steps == asked_for
+}
 
 // Keeps debate evidence cards in the folder STORE, and searches them.
 type Command =

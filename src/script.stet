@@ -46,6 +46,10 @@ pub fn Reader.new() -> Reader { Reader {} }
 
 // Reads the next line. If it's `publish`, this returns every change since the last one.
 pub fn Reader.read_line(edit self, bytes: [u8]) -> List<Step>? fails Mistake {
+  // Only a whole `publish` line hands changes over, and none of them is kept for the next.
+  claim if succeeds { (result is not none) == (bytes.utf8()?.trim() == "publish") }
+  claim if succeeds and result is not none { @unpublished.is_empty() and @draft is none }
+
   @line_number += 1
   line = (bytes.utf8() else fail @mistake(:not_utf8)).trim()
   if has_control_character(line) { fail @mistake(:control_character) }
