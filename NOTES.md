@@ -6,6 +6,18 @@
   run of the command, and keeps a longer draft in a file of their own.
 - **Does a search for several terms need all of them?** The spec doesn't say. A card needs just one,
   and ranks higher for having more, unless the search asks for all of them.
+- **Should more spellings find each other?** Today `bjorn` doesn't find `Bjørn`, nor `lodz` `Łódź`, and
+  Arabic and Hebrew vowel marks count. Twenty rare letters, such as `ŀ`, aren't found by their spelling
+  with punctuation (`l·`). `Ⅱ`, `½` and `²` aren't words, so "war began" finds `War Ⅱ began`. Changing
+  any of this needs a new format, and so an answer to the next question.
+- **Should a new format still read the old one's cards?** Today it wouldn't, so coaches would have to
+  `export` before they upgrade. The alternative is that `export` and `publish` accept both formats.
+- **Should the whole cards in a damaged store be rescued?** Today one damaged card stops every `export`
+  and `publish`, even one that deletes it, so the way back is a backup. The alternative is an export
+  that skips what's damaged and says so.
+- **Should scores that print the same count as a tie?** Today they don't, so two cards that match
+  different terms can, rarely, be out of id order though BM25 gives them exactly the same score. The
+  alternative loses the order of matches for very common words, whose scores all print as 0.0000.
 
 ## Rules that must always hold
 1. After a kill or a power cut at any moment, I get the last published generation, whole, with no
@@ -27,13 +39,15 @@
 - Adding an id that's taken, or replacing or deleting one that isn't there, is refused. Ids are checked
   at the `publish`, against the newest generation. If two coaches replace one card, the later wins.
 - `edit` stops at its first mistake. What it published before that stays published.
-- A `publish` with no changes still makes a generation, which repairs a damaged index if the cards are
-  whole. An input with no changes and no `publish` does nothing, and succeeds.
+- A `publish` with no changes still makes a generation, which repairs damage to the words and their
+  positions. It can't repair a card, the list of cards, or the table of contents at the file's end.
+- An input with no changes and no `publish` does nothing, and succeeds.
 - If the disk fails during a publish, `edit` says that the generation may not have been published.
   After that or a kill, `status` shows whether it was. `status` and `check` first make sure that a
   power cut can't undo the generation that they name, and fail if the disk won't sync. Other commands
   may see a generation just before it's safe.
-- No old generation is kept. A file that a killed publish left is removed by the next command.
+- No old generation is kept. A file that a killed publish left is removed by the next command that
+  reads the store or publishes to it.
 - A word is a run of letters and digits, so `China's` is `china` and `s`, and `cap-and-trade` is a
   phrase. Nothing is stemmed or left out. Text without spaces, such as Chinese, splits only at
   punctuation.

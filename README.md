@@ -44,9 +44,10 @@ Blank lines and lines that start with `#` are skipped. Changes are kept only in 
        Okafor, Coastal Review, 2024
     2 of 2 matches
 
-Each argument is a term, and one with several words is a phrase. Case, accents and punctuation don't
-count. A card matches if its summary, citation or passage has any of the terms, or with `--all`, if
-the card has every one. The ten best are shown, or `--limit N`. Scores are BM25 (k1 = 1.2, b = 0.75).
+Each argument is a term, and one with several words is a phrase. Case, punctuation and accents such
+as é's don't count, but ø and ł are letters of their own (NOTES.md has the other exceptions). A card
+matches if its summary, citation or passage has any of the terms, or with `--all`, if the card has
+every one. The ten best are shown, or `--limit N`. Scores are BM25 (k1 = 1.2, b = 0.75).
 
     cards show evidence seas                   # print a card
     cards status evidence                      # the generation's number and size
@@ -54,7 +55,7 @@ the card has every one. The ten best are shown, or `--limit N`. Scores are BM25 
     cards export evidence | cards edit backup  # print every card, in the form that edit reads
 
 The exit code is 1 if a request is refused, 2 for a wrong command line, and 3 if a file is damaged or
-can't be read or written.
+can't be read or written. That includes the output.
 
 ## How it's stored
 
@@ -94,13 +95,16 @@ Where those proofs stop:
 - They're about commands that succeed, and don't show that a fair one does.
 - For text that isn't all ASCII, "its words" are whatever the splitter returns.
 - A score is what the formula gives in floats, with each term's part rounded to a multiple of 2^-40.
-  They don't show that it's a positive number, or that it grows with rarity and repeats.
+  They don't show that it's a positive number, or that it grows with rarity and repeats. Two
+  scores that are equal on paper may round apart, and then they aren't a tie.
 
 ## What's only tested
 
 - Recovery: simulated kills, power cuts and disk failures at each file operation of a publish, and
   real kills of the built program.
-- Two coaches who publish at once, and a search during a publish.
+- That a power cut can't undo a generation that `status` or `check` has named.
+- Two coaches who publish at once, and a search during a publish. That includes holding the lock until
+  the save is done.
 - Whole commands, from the input to what's printed. After random histories, results, ties and limits
   are compared with a model that has no index, and the file is compared with a fresh store's.
 - That rare words and repeated matches count for more.

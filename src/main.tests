@@ -413,7 +413,7 @@ test "a store that can't be written to can be read by every command" with scenar
   })
 }
 
-test "a publish repairs a damaged index if the cards are whole" with scenarios {
+test "a publish repairs damage to a word in the index" with scenarios {
   with_store(() => {
     var contents = read_file_bytes("s/generation") else panic("the store has no file")
     contents[contents.find_all_bytes("trade").last() else panic("the word isn't there")] = 'x'

@@ -59,7 +59,8 @@ pub fn open_durable(folder: Path) -> Generation {
 }
 
 // A publish that's killed can leave its half-written file behind, under a hidden name that nothing
-// reads. This leaves alone one that's still being written.
+// reads. This leaves alone one that's still being written. It may take one in the instant after
+// it's created, and the save then starts again.
 fn remove_leftovers(folder: Path) {
   _ = file_changes.remove_temps(folder) catch e {
     // The caller reports a wrong path, and someone who may only read the store can still search it.
