@@ -1,23 +1,7 @@
 # Notes
 
 ## Open questions about the spec
-- **Should unpublished changes outlive the command that made them?** The spec says that a kill leaves
-  "no trace of unpublished changes", so they don't. A coach makes changes and publishes them in one
-  run of the command, and keeps a longer draft in a file of their own.
-- **Does a search for several terms need all of them?** The spec doesn't say. A card needs just one,
-  and ranks higher for having more, unless the search asks for all of them.
-- **Should more spellings find each other?** Today `bjorn` doesn't find `Bjørn`, nor `lodz` `Łódź`, and
-  Arabic and Hebrew vowel marks count. Twenty rare letters, such as `ŀ`, aren't found by their spelling
-  with punctuation (`l·`). `Ⅱ`, `½` and `²` aren't words, so "war began" finds `War Ⅱ began`. Changing
-  any of this needs a new format, and so an answer to the next question.
-- **Should a new format still read the old one's cards?** Today it wouldn't, so coaches would have to
-  `export` before they upgrade. The alternative is that `export` and `publish` accept both formats.
-- **Should the whole cards in a damaged store be rescued?** Today one damaged card stops every `export`
-  and `publish`, even one that deletes it, so the way back is a backup. The alternative is an export
-  that skips what's damaged and says so.
-- **Should scores that print the same count as a tie?** Today they don't, so two cards that match
-  different terms can, rarely, be out of id order though BM25 gives them exactly the same score. The
-  alternative loses the order of matches for very common words, whose scores all print as 0.0000.
+None.
 
 ## Rules that must always hold
 1. After a kill or a power cut at any moment, I get the last published generation, whole, with no
@@ -26,10 +10,14 @@
    publishes at the same time doesn't undo them.
 3. A deleted or replaced card leaves nothing behind: results and scores are those of a fresh index of
    the remaining cards.
-4. A phrase finds every card that has its words adjacent and in order, and no other card.
+4. A phrase finds every card that has its words adjacent and in order, and no other card, whichever
+   of the spellings in README.md either of them uses.
 5. Rare words and repeated matches count for more, and the best card comes first.
 6. If the files are damaged, I'm told so. I never get wrong results from them.
-7. A store that an earlier build published gives the same answers, or is refused as another format.
+7. After I upgrade and publish, I have every card as I wrote it, and my results and scores are those
+   of a fresh store. Until then, nothing rewrites my store, and its old index answers nothing.
+8. A rescue never gives me an altered card, and never leaves one out without saying so. Damage to one
+   card costs me only that card.
 
 ## Other rules that a user would notice
 - An id is made of ASCII letters, digits, `.`, `_` and `-`, and doesn't start with `-`. Its case counts,
@@ -56,7 +44,10 @@
 - A phrase is scored as one term, by how many cards have the whole phrase. A term that's repeated in a
   search counts once. Equal scores are in order of id, by ASCII code. Scores are compared before
   they're rounded for printing.
-- A store in another format is refused by every command, even `export`.
+- A store in a format that the program doesn't know is refused by every command, even a rescue. One
+  from the earlier version is called damaged, like any other, if its table of contents is.
+- A rescue treats a card that the disk won't read as a damaged one. It names what's lost before it
+  prints the first card, and says how many were lost after the last.
 - A search that finds nothing succeeds.
 - If its output can't be written, `edit` still makes every publish, and then exits with 3. A closed
   pipe, as with `| head`, ends any command as a kill would.
