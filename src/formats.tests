@@ -4,11 +4,14 @@
 // choose a new `generation.format_mark`, and add a file that the new build has made from
 // `golden_cards`. Never replace a file.
 import crc
-import server/scenarios { CommandResult, read_file_bytes, run_command, write_file }
+import server/scenarios {
+  CommandResult, check_all_or_nothing, check_concurrent, read_file_bytes, run_command, write_file,
+}
 import ./main as program
 import ./words
 
 const format_1: [u8] = embed "golden/format-1"
+const format_2: [u8] = embed "golden/format-2"
 
 // There are enough cards and words to fill several pages of both directories.
 const card_count = 300
@@ -29,10 +32,23 @@ fn golden_cards() -> Text {
   List.filled_by(card_count, number => "add {id_of(number)}\n{golden_card(number)}\n").join("")
 }
 
-fn with_old_store(scene: fn()) {
+fn with_store(contents: [u8], scene: fn()) {
   scenarios.run(program.main, autostart: false, () => {
-    write_file("s/generation", format_1)
+    write_file("s/generation", contents)
     scene()
+  })
+}
+
+// The store s has the golden cards, as they were saved in format 2, or as a publish has brought
+// them up to date from format 1.
+fn with_searchable_store(scene: fn(Int)) {
+  is_upgraded = each(false, true)
+  with_store(if is_upgraded { format_1 } else { format_2 }, () => {
+    if is_upgraded {
+      expect run_command("edit s", input: "publish").exit_code == 0
+    }
+
+    scene(if is_upgraded { 3 } else { 2 })
   })
 }
 
@@ -41,17 +57,28 @@ fn expect_only_match(term: Str, id: Str) {
   expect lines.size == 4 and lines[0].starts_with("1. {id} (") and lines[3] == "1 of 1 match"
 }
 
-test "each card of an old store is found by its id and by its own word" with scenarios {
-  with_old_store(() => {
+test "an old store's cards are shown and exported, and that doesn't rewrite it" with scenarios {
+  contents = each(format_1, format_2)
+  with_store(contents, () => {
     for number in 0..card_count {
       expect run_command("show s {id_of(number)}") == CommandResult { stdout: golden_card(number) }
+    }
+
+    expect run_command("export s") == CommandResult { stdout: "{golden_cards()}publish\n" }
+    expect read_file_bytes("s/generation") == contents
+  })
+}
+
+test "each card of an old store is found by its own word" with scenarios {
+  with_searchable_store(_ => {
+    for number in 0..card_count {
       if number != 200 { expect_only_match("only{number.zero_pad(3)}", id_of(number)) }
     }
   })
 }
 
 test "an old store's words are the ones that a search looks for today" with scenarios {
-  with_old_store(() => {
+  with_searchable_store(_ => {
     for term in golden_card(200).words() {
       if term is not "summary:" | "citation:" | ">" { expect_only_match(term, "c200") }
     }
@@ -59,8 +86,9 @@ test "an old store's words are the ones that a search looks for today" with scen
 }
 
 test "an old store has the statistics and the scores that it always had" with scenarios {
-  with_old_store(() => {
-    expect run_command("status s").stdout == "generation 2: 300 cards, 1,804 words\n"
+  with_searchable_store(number => {
+    expect run_command("check s").stdout == "generation {number} is intact\n"
+    expect run_command("status s").stdout == "generation {number}: 300 cards, 1,804 words\n"
     expect run_command("search s sea-level only299 -n 3").stdout == """
       1. c299 (score 5.1879)
          Card 299
@@ -77,30 +105,83 @@ test "an old store has the statistics and the scores that it always had" with sc
   })
 }
 
-test "this build writes the same file, and can change the old one" with scenarios {
-  with_old_store(() => {
+test "this build writes the same file, and can change an old one" with scenarios {
+  with_store(each(format_1, format_2), () => {
     expect run_command("edit t", input: "publish\n{golden_cards()}publish").exit_code == 0
-    expect read_file_bytes("t/generation") == format_1
+    expect read_file_bytes("t/generation") == format_2
 
-    expect run_command("check s").stdout == "generation 2 is intact\n"
-    expect run_command("export s").stdout == "{golden_cards()}publish\n"
-    expect run_command("edit s", input: "delete c000\npublish").stdout
-      == "published generation 3: 299 cards\n"
+    for store in ["s", "t"] {
+      expect run_command("edit {store}", input: "delete c000\npublish").stdout
+        == "published generation 3: 299 cards\n"
+    }
+
+    expect read_file_bytes("s/generation") == read_file_bytes("t/generation")
     expect_only_match("only100", "c100")
   })
 }
 
-test "a store with another format's mark is refused, and left as it is" with scenarios {
-  other = format_1.replace("evidence cards 1\n", "evidence cards 0\n")
-  with_old_store(() => {
-    write_file("s/generation", other)
-    expect run_command(each("search s only100", "export s", "edit s"), input: "publish")
-      == CommandResult {
-        exit_code: 3,
-        stderr: "cards: the generation file is damaged, or is in another format\n",
-      }
+const outdated = CommandResult {
+  exit_code: 1,
+  stderr: "cards: the store is from an earlier version. To bring it up to date, run: "
+    + "echo publish | cards edit STORE\n",
+}
 
+const damaged = CommandResult {
+  exit_code: 3,
+  stderr: "cards: the generation file is damaged, or is in another format\n",
+}
+
+test "format 1's index answers nothing, and only a publish rewrites the store" with scenarios {
+  with_store(format_1, () => {
+    for input in ["", "delete c000\n", "delete fog\npublish\n"] {
+      expect run_command("edit s", input: input).exit_code == Int(not input.is_empty())
+    }
+
+    for command in ["search s only100", "search s fog", "status s", "check s"] {
+      expect run_command(command) == outdated
+    }
+
+    expect read_file_bytes("s/generation") == format_1
+  })
+}
+
+test "whatever fails during an upgrade, the store is the old one or the new" with scenarios {
+  reads: List<Text> = ["status s", "check s", "export s", "search s sea-level"]
+  with_store(format_1, () => check_all_or_nothing("edit s", input: "publish", reads: reads))
+}
+
+test "two coaches can upgrade a store at once" with scenarios {
+  with_store(format_1, () => {
+    check_concurrent(
+      "edit s",
+      "edit s",
+      reads: ["status s", "export s"],
+      first_input: "publish",
+      second_input: "delete c000\npublish",
+    )
+  })
+}
+
+test "a store with another format's mark is refused, and left as it is" with scenarios {
+  mark = each("evidence cards 0\n", "evidence cards v3\n", "evidence cards 10\n")
+  other = format_1.replace("evidence cards 1\n", mark)
+  with_store(other, () => {
+    expect run_command(each("search s only100", "export s", "edit s"), input: "publish") == damaged
     expect read_file_bytes("s/generation") == other
+  })
+}
+
+test "no damaged byte makes one format's mark into another's" with scenarios {
+  (intact, other) = each((format_1, format_2), (format_2, format_1))
+  with_store(intact, () => {
+    for at in 0..=intact.find_or_end('\n') {
+      if intact[at] == other[at] { continue }
+
+      var contents = copy intact
+      contents[at] = other[at]
+      write_file("s/generation", contents)
+      expect run_command("search s only100") == damaged
+    }
   })
 }
 

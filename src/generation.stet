@@ -10,7 +10,10 @@ import ./corpus { Corpus, Spans }
 import ./directory { Directory, Entry }
 import ./index
 
-const format_mark = "evidence cards 1\n"
+// No checksum covers a mark, so they differ in several bytes, and one damaged byte can't turn
+// either into the other. Format 1 has the same layout, but its index has other words.
+const format_mark = "evidence cards v2\n"
+const format_1_mark = "evidence cards 1\n"
 
 // The first generation is 1.
 pub type Number = Int where it >= 1
@@ -122,7 +125,11 @@ fn put_positions(edit writer: blocks.Writer, positions: index.Positions) -> List
 }
 
 // It keeps its file open, so it stays the same even if another is published meanwhile.
-pub type Generation { reader: blocks.Reader, root: Root }
+pub type Generation {
+  reader: blocks.Reader,
+  root: Root,
+  pub readonly is_outdated: Bool,  // It's in format 1, so only its cards can be used.
+}
 
 // This generation was opened from the encoding's file, and every read so far has agreed with it.
 pub spec fn Generation.is_from(self, encoding: Encoding) -> Bool {
@@ -139,9 +146,10 @@ pub fn Generation.open(take file: io.File) -> Generation {
     }
   }
 
-  reader = blocks.Reader.open(file, format_mark)
+  is_outdated = file.read_exact(0, format_1_mark.size) == format_1_mark.bytes
+  reader = blocks.Reader.open(file, if is_outdated { format_1_mark } else { format_mark })
   root = reader.get<Root>(reader.root)
-  Generation { reader, root }
+  Generation { reader, root, is_outdated }
 }
 
 pub fn Generation.number(self) -> Number { @root.number }

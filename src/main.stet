@@ -58,7 +58,7 @@ fn edit_store(folder: Path, input: Path?) {
 fn print_search(folder: Path, texts: [Text], options: Search) {
   terms = texts.map(text => search.parse_term(text) else fail BadRequest.no_words(text))
   needs: ranking.Needs = if options.all { :every_term } else { :any_term }
-  results = search.run(store.open(folder), terms, needs, options.limit)
+  results = search.run(store.open_indexed(folder), terms, needs, options.limit)
 
   for place, found in results.best {
     Console.print("{place + 1}. {found.card.id} (score {found.score.to_fixed(4)})")
@@ -127,6 +127,10 @@ fn run_and_report() -> u8 {
       script.Mistake(e) => report(1, "line {e.line_number}: {e.problem.message}")
       store.Refused(e) => report(1, "line {e.line_number}: {describe(e.refusal)}")
       store.NothingPublished(_) => report(1, "nothing has been published in that store")
+      store.Outdated(_) => {
+        how = "echo publish | cards edit STORE"
+        report(1, "the store is from an earlier version. To bring it up to date, run: {how}")
+      }
       store.NotConfirmed(e) => {
         report(3, "generation {e.number} may not have been published: {e.cause.unquoted()}")
       }

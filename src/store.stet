@@ -11,6 +11,7 @@ import ./generation { Encoding, Generation }
 import ./script { Step }
 
 pub data NothingPublished {}
+pub data Outdated {}
 pub data Refused { line_number: Int, refusal: Refusal }
 
 // The disk may have failed after the rename, so either generation may be the published one.
@@ -46,6 +47,14 @@ pub fn open(folder: Path) -> Generation {
   Generation.open(file)
 }
 
+// Opens a generation whose index can be used. Only a publish brings an older one up to date.
+pub fn open_indexed(folder: Path) -> Generation {
+  latest = open(folder)
+  if latest.is_outdated { fail Outdated {} }
+
+  latest
+}
+
 // Opens a generation that a power cut can't take back. A publish that's stopped just after its
 // rename leaves one that can be read, but isn't yet safe. Searches don't wait for the disk like
 // this, and cards can still be exported from a disk that won't sync.
@@ -53,7 +62,7 @@ pub fn open_durable(folder: Path) -> Generation {
   // A sync that came first could miss a publish in between.
   claim after open(_) returned _ { fails or io.sync_parent(generation_path(folder)) returned _ }
 
-  latest = open(folder)
+  latest = open_indexed(folder)
   io.sync_parent(generation_path(folder))
   latest
 }
