@@ -431,3 +431,19 @@ test "a store that isn't a folder is reported once" with scenarios {
     expect run_command("status s") == failed(3, "s/generation: it isn't a folder")
   })
 }
+
+// The store s has just these cards, each an id and a passage.
+fn with_passages(passages: [(Str, Str)], scene: fn()) {
+  adds = passages.map(((id, passage)) => card("add", id, passage)).join("")
+  on_empty_machine(() => {
+    expect run_command("edit s", input: "{adds}publish").exit_code == 0
+    scene()
+  })
+}
+
+test "an author is found from an English keyboard" with scenarios {
+  with_passages([("a", "Bjørn"), ("b", "Wałęsa"), ("c", "Bjorn")], () => {
+    expect found(each("bjorn", "BJØRN")) == ["a", "c"]
+    expect found("walesa") == ["b"]
+  })
+}
