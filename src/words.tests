@@ -61,3 +61,40 @@ test "a long text loses no word, and a long word loses no letter" {
   expect split(many.join(" ")) == many
   expect split(each("A", "É").repeat(70_000)).map(word => word.size) == [70_000]
 }
+
+fn every_char() -> List<Char> {
+  List.filled_by(0x110000, code => code).filter_map(code => Char.of(u32(code)))
+}
+
+test "the letters of Europe's Latin alphabets can all be typed on an English keyboard" {
+  letters = every_char().filter(char => char is 'À'..='ſ' and unicode.is_letter(char))
+  untypable = letters.filter(char => not split("{char}").join("").is_ascii())
+
+  // README.md says that ĸ, ŋ and ŧ are letters of their own. ŀ and ŉ hold punctuation.
+  expect untypable.map(char => "{char}").join("") == "ĸĿŀŉŊŋŦŧ"
+}
+
+const plain_spellings: List<(Char, Text)> = [
+  ('ø', "o"),
+  ('ł', "l"),
+  ('đ', "d"),
+  ('ð', "d"),
+  ('ħ', "h"),
+  ('ı', "i"),
+  ('æ', "ae"),
+  ('œ', "oe"),
+  ('þ', "th"),
+]
+
+// The plain spelling of one of those letters, in any case or style and with any accent.
+fn plain_spelling(char: Char) -> Text? {
+  base = try unicode.nfkd("{char}").char_list().first()
+  plain_spellings.first_where(((letter, _)) => letter == unicode.lower_char(base))?.1
+}
+
+test "every form of a letter that has a plain spelling counts as that spelling" {
+  for char in every_char() {
+    plain = plain_spelling(char) else continue
+    expect (char, split("{char} x{char}\u{301}y")) == (char, [plain, "x{plain}y"])
+  }
+}
