@@ -4,6 +4,7 @@
 // choose a new `generation.format_mark`, and add a file that the new build has made from
 // `golden_cards`. Never replace a file.
 import crc
+import unicode
 import server/scenarios {
   CommandResult, check_all_or_nothing, check_concurrent, read_file_bytes, run_command, write_file,
 }
@@ -186,12 +187,27 @@ test "no damaged byte makes one format's mark into another's" with scenarios {
 }
 
 // One card can't have every character. This also notices a new version of Unicode's tables.
-test "every character is split and folded as it was for format 1" {
+fn checksum_of_words(includes: fn(Char) -> Bool) -> u32 {
   var checksum: u32 = 0
   for code in 0..=0x10ffff {
     char = Char.of(u32(code)) else continue
+    if not includes(char) { continue }
+
     checksum = crc.crc32c(checksum, words.split("{char} a{char}b {char}{char}é").join("|") + "\n")
   }
 
-  expect checksum == 4_030_096_629
+  checksum
+}
+
+// The characters that format 2 was made for.
+fn is_respelled(char: Char) -> Bool {
+  if char is '¼'..='¾' | '\u{2150}'..='\u{215e}' | '\u{2160}'..='\u{217f}' { return true }
+
+  unicode.is_letter(char) and unicode.lower(unicode.nfkd("{char}")).char_list().any(part => {
+    "øłđðħıæœþ ·".char_list().has(part) or (part == '\u{2bc}' and part != char)
+  })
+}
+
+test "every other character is split and folded as it was for format 1" {
+  expect checksum_of_words(char => not is_respelled(char)) == 3_768_048_416
 }
