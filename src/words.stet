@@ -83,8 +83,25 @@ fn is_invisible(char: Char) -> Bool {
 fn fold(word: Str) -> Text {
   var folded = ""
   for char in unicode.fold_full(unicode.nfkd(word)).chars {
-    if char is not '\u{300}'..='\u{36f}' { folded.push_char(char) }
+    if plain_spelling(char) is some(letters) {
+      folded.add(letters)
+    } else if char is not '\u{300}'..='\u{36f}' {
+      folded.push_char(char)
+    }
   }
 
   folded
+}
+
+// How an English keyboard spells the letters that Unicode doesn't take apart.
+table plain_spelling(letter: Char) -> Str? {
+  'ø'        => "o"
+  'ł'        => "l"
+  'đ' or 'ð' => "d"
+  'ħ'        => "h"
+  'ı'        => "i"
+  'æ'        => "ae"
+  'œ'        => "oe"
+  'þ'        => "th"
+  else       => none
 }

@@ -87,14 +87,14 @@ const plain_spellings: List<(Char, Text)> = [
 ]
 
 // The plain spelling of one of those letters, in any case or style and with any accent.
-fn plain_spelling(char: Char) -> Text? {
+fn expected_spelling(char: Char) -> Text? {
   base = try unicode.nfkd("{char}").char_list().first()
   plain_spellings.first_where(((letter, _)) => letter == unicode.lower_char(base))?.1
 }
 
 test "every form of a letter that has a plain spelling counts as that spelling" {
   for char in every_char() {
-    plain = plain_spelling(char) else continue
+    plain = expected_spelling(char) else continue
     expect (char, split("{char} x{char}\u{301}y")) == (char, [plain, "x{plain}y"])
   }
 }
