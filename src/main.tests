@@ -447,3 +447,11 @@ test "an author is found from an English keyboard" with scenarios {
     expect found("walesa") == ["b"]
   })
 }
+
+test "a phrase doesn't skip a Roman numeral or a fraction" with scenarios {
+  with_passages([("a", "World War Ⅱ began"), ("b", "In WWⅡ seas rose 1½ feet")], () => {
+    expect found("war-began 1-feet").is_empty()
+    expect found("war-ii") == ["a"]
+    expect found(each("wwii", `"rose 1 1/2 feet"`)) == ["b"]
+  })
+}
