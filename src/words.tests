@@ -44,11 +44,27 @@ fn should_separate(char: Char) -> Bool {
   not (category.starts_with("L") or category is "Nd" | "Mn" | "Mc")
 }
 
-test "in every script, a word ends at anything but a letter, an accent or a digit" {
+// What a Roman numeral or a fraction counts as. These are in Unicode's order.
+fn written_out(char: Char) -> Text? {
+  numerals = "I II III IV V VI VII VIII IX X XI XII L C D M"
+  fractions = "1/7 1/9 1/10 1/3 2/3 1/5 2/5 3/5 4/5 1/6 5/6 1/8 3/8 5/8 7/8"
+  match char {
+    '\u{2160}'..='\u{217f}' => copy numerals.words().list()[(Int(char) - 0x2160) % 16]
+    '\u{2150}'..='\u{215e}' => " {fractions.words().list()[Int(char) - 0x2150]} "
+    '¼' => " 1/4 "
+    '½' => " 1/2 "
+    '¾' => " 3/4 "
+    else => none
+  }
+}
+
+test "in every script, a word ends at anything but a letter, an accent, a digit or a numeral" {
   for code in 0..=0x10ffff {
     char = Char.of(u32(code)) else continue
     found = split("a{char}b")
-    if should_separate(char) {
+    if written_out(char) is some(text) {
+      expect (code, found) == (code, split("a{text}b"))
+    } else if should_separate(char) {
       expect (code, found) == (code, ["a", "b"])
     } else {
       expect (code, found.size) == (code, 1)
