@@ -24,6 +24,7 @@ pub fn split(text: Str) -> List<Text> {
       word.push_char(char.lower_ascii())
     } else if not is_invisible(char) {
       move_word(edit word, edit words)
+      if is_fraction(char) { words.append(fraction_words(char)) }
     }
   }
 
@@ -68,7 +69,17 @@ fn is_in_word(char: Char) -> Bool {
     or unicode.is_digit(char)
     or unicode.category(char) is :nonspacing_mark | :spacing_mark
     or char is '₀'..='₉'  // as in CO₂
+    or char is 'Ⅰ'..='ⅿ'  // Roman numerals, which `fold` turns into letters
 }
+
+fn is_fraction(char: Char) -> Bool { char is '¼'..='¾' | '⅐'..='⅞' }
+
+// The numbers above and below the line.
+fn fraction_words(fraction: Char) -> List<Text> {
+  unicode.nfkd("{fraction}").split_text(fraction_slash).map(number => copy number)
+}
+
+const fraction_slash = "\u{2044}"
 
 // Unicode calls this a letter, but it looks like any other apostrophe.
 const modifier_apostrophe: Char = '\u{2bc}'
