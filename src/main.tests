@@ -455,3 +455,9 @@ test "a phrase doesn't skip a Roman numeral or a fraction" with scenarios {
     expect found(each("wwii", `"rose 1 1/2 feet"`)) == ["b"]
   })
 }
+
+test "a word is found whether its letter is one character or is typed out" with scenarios {
+  with_passages([("a", "la coŀlecció"), ("b", "la col·lecció")], () => {
+    expect found(each("col·lecció", "coŀlecció", `"la col leccio"`)) == ["a", "b"]
+  })
+}
