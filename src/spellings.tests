@@ -16,6 +16,9 @@ table Piece    | written: Str | plain: Str {
   roman_two    | "Ⅱ"          | "ii"
   roman_fifty  | "ⅼ"          | "l"
   half         | "½"          | " 1 2 "
+  dotted_l     | "ŀ"          | "l "
+  middle_dot   | "·"          | " "
+  apostrophe_n | "ŉ"          | " n"
   footnote     | "²"          | " "
   soft_hyphen  | "\u{ad}"     | ""
 }

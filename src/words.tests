@@ -44,8 +44,14 @@ fn should_separate(char: Char) -> Bool {
   not (category.starts_with("L") or category is "Nd" | "Mn" | "Mc")
 }
 
-// What a Roman numeral or a fraction counts as. These are in Unicode's order.
+// What a character counts as, if it stands for others and isn't simply a part of a word.
 fn written_out(char: Char) -> Text? {
+  if unicode.is_letter(char) and not should_separate(char) {
+    parts = unicode.nfkd("{char}")
+    if parts.char_list().any(part => should_separate(part)) { return parts }
+  }
+
+  // These are in Unicode's order.
   numerals = "I II III IV V VI VII VIII IX X XI XII L C D M"
   fractions = "1/7 1/9 1/10 1/3 2/3 1/5 2/5 3/5 4/5 1/6 5/6 1/8 3/8 5/8 7/8"
   match char {
@@ -86,8 +92,8 @@ test "the letters of Europe's Latin alphabets can all be typed on an English key
   letters = every_char().filter(char => char is 'À'..='ſ' and unicode.is_letter(char))
   untypable = letters.filter(char => not split("{char}").join("").is_ascii())
 
-  // README.md says that ĸ, ŋ and ŧ are letters of their own. ŀ and ŉ hold punctuation.
-  expect untypable.map(char => "{char}").join("") == "ĸĿŀŉŊŋŦŧ"
+  // README.md says that ĸ, ŋ and ŧ are letters of their own.
+  expect untypable.map(char => "{char}").join("") == "ĸŊŋŦŧ"
 }
 
 const plain_spellings: List<(Char, Text)> = [
@@ -112,5 +118,21 @@ test "every form of a letter that has a plain spelling counts as that spelling" 
   for char in every_char() {
     plain = expected_spelling(char) else continue
     expect (char, split("{char} x{char}\u{301}y")) == (char, [plain, "x{plain}y"])
+  }
+}
+
+test "a letter gives the same words as the characters that it stands for" {
+  for char in every_char() {
+    typed_out = unicode.nfkd("{char}")
+    if not unicode.is_letter(char) or typed_out == "{char}" { continue }
+
+    expect (char, split("{char} é{char}{char}\u{64e}b"))
+      == (char, split("{typed_out} é{typed_out}{typed_out}\u{64e}b"))
+  }
+}
+
+test "every word that a card can have is found by typing that word" {
+  for char in every_char() {
+    for word in split("a{char}b") { expect (char, split(word)) == (char, [word]) }
   }
 }
