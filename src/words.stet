@@ -56,12 +56,17 @@ pub spec fn of(text: Str) -> [Text] {
 fn split_if_it_fits(text: Str) -> List<Text>? { split(text) }
 
 fn move_word(edit word: Text, edit words: List<Text>) {
-  if not word.is_ascii() { word = fold(word) }
-  if not word.is_empty() { words.push(word) }
+  if not word.is_ascii() {
+    push_folded(word, edit words)
+  } else if not word.is_empty() {
+    words.push(word)
+  }
+
   word.clear()
 }
 
-fn is_in_word(char: Char) -> Bool {
+// Without `inline`, a publish is about 5% slower.
+inline fn is_in_word(char: Char) -> Bool {
   if Int(char) < 0x80 { return char is 'a'..='z' | 'A'..='Z' | '0'..='9' }
   if char == modifier_apostrophe or is_invisible(char) { return false }
 
@@ -69,7 +74,7 @@ fn is_in_word(char: Char) -> Bool {
     or unicode.is_digit(char)
     or unicode.category(char) is :nonspacing_mark | :spacing_mark
     or char is '₀'..='₉'  // as in CO₂
-    or char is 'Ⅰ'..='ⅿ'  // Roman numerals, which `fold` turns into letters
+    or char is 'Ⅰ'..='ⅿ'  // Roman numerals, which are folded into letters
 }
 
 fn is_fraction(char: Char) -> Bool { char is '¼'..='¾' | '⅐'..='⅞' }
@@ -90,18 +95,23 @@ fn is_invisible(char: Char) -> Bool {
   Int(char) >= 0x80 and char != zero_width_space and unicode.is_default_ignorable(char)
 }
 
-// Takes ligatures and accented letters apart, and drops the case and the accents.
-fn fold(word: Str) -> Text {
+// Takes ligatures and accented letters apart, and drops the case and the accents. That can leave
+// several words, since a letter such as ŀ has punctuation in it.
+fn push_folded(word: Str, edit words: List<Text>) {
   var folded = ""
   for char in unicode.fold_full(unicode.nfkd(word)).chars {
+    if char is '\u{300}'..='\u{36f}' { continue }
+
     if plain_spelling(char) is some(letters) {
       folded.add(letters)
-    } else if char is not '\u{300}'..='\u{36f}' {
+    } else if is_in_word(char) {
       folded.push_char(char)
+    } else if not folded.is_empty() {
+      words.push(replace(edit folded, ""))
     }
   }
 
-  folded
+  if not folded.is_empty() { words.push(folded) }
 }
 
 // How an English keyboard spells the letters that Unicode doesn't take apart.
