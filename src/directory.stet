@@ -80,6 +80,10 @@ pub fn Directory.numbered(self, reader: blocks.Reader, number: Size) -> Location
   entries.get(number % page_size)?.location else fail Damaged {}
 }
 
+pub fn Directory.page_entries(self, reader: blocks.Reader, number: Size) -> List<Entry> {
+  reader.get<Page>(@pages[number].location).entries
+}
+
 pub fn Directory.all(self, reader: blocks.Reader) -> List<Location> {
   claim every contents: List<u8>, written: List<Entry> {
     if succeeds and reader.has_read(contents) and @lists(written, contents) {

@@ -1,8 +1,8 @@
 // Opens stores that earlier builds published. golden/ has a generation file in each format.
 //
 // If a test here fails, the change would misread the stores that coaches already have. Undo it, or
-// choose a new `generation.format_mark`, and add a file that the new build has made from
-// `golden_cards`. Never replace a file.
+// choose a new `generation.format_mark`, go on reading the cards of the earlier formats, and add a
+// file that the new build has made from `golden_cards`. Never replace a file.
 import crc
 import unicode
 import server/scenarios {
@@ -167,7 +167,8 @@ test "a store with another format's mark is refused, and left as it is" with sce
   mark = each("evidence cards 0\n", "evidence cards v3\n", "evidence cards 10\n")
   other = format_1.replace("evidence cards 1\n", mark)
   with_store(other, () => {
-    expect run_command(each("search s only100", "export s", "edit s"), input: "publish") == damaged
+    command = each("search s only100", "export s", "export s --rescue", "edit s")
+    expect run_command(command, input: "publish") == damaged
     expect read_file_bytes("s/generation") == other
   })
 }
@@ -197,6 +198,10 @@ fn checksum_of_words(includes: fn(Char) -> Bool) -> u32 {
   }
 
   checksum
+}
+
+test "every character is split and folded as it was for format 2" {
+  expect checksum_of_words(_ => true) == 816_245_938
 }
 
 // The characters that format 2 was made for.

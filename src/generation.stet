@@ -2,6 +2,8 @@
 //
 // It has a block for each card, and one for each word's positions. Two directories lead to those,
 // so a search reads only the words that it asks for and the cards that it shows.
+part rescue
+
 import bytes { Bytes }
 import io
 import ./blocks { Damaged }

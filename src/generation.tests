@@ -46,3 +46,13 @@ test "damage to any byte is noticed by whatever reads it" {
   contents[each(0..contents.size)] ^= 1
   expect read_everything(contents) fails Damaged {}
 }
+
+test "a block that the disk won't read costs a rescue just that block" {
+  opened = open_bytes(encode(1, sample))
+  rescue = simulate(only: [:error], () => opened.rescue())
+  expect rescue.cards == sample.filter(card => {
+    not rescue.losses.has(:card(card.id)) and not rescue.losses.has(:page("a"))
+  })
+
+  expect rescue.losses.size == Disk.read_at.calls.count(call => call.result is :failed(_))
+}

@@ -6,6 +6,7 @@ import io
 import system
 import ./blocks
 import ./cards
+import ./generation
 import ./ranking
 import ./script
 import ./search
@@ -24,7 +25,7 @@ type Command =
   | change(store: cli.File, file: cli.File?)  // make and publish the changes in FILE or the input
   | search(store: cli.File, terms: Terms, Search)  // rank the cards that have a word or a phrase
   | show(store: cli.File, id: Text)  // print a card
-  | export(store: cli.File)  // print every card, as changes that fill a new store
+  | export(store: cli.File, Export)  // print every card, as changes that fill a new store
   | status(store: cli.File)  // describe the published generation
   | check(store: cli.File)  // compare the published generation with a fresh index of its cards
 
@@ -33,13 +34,19 @@ data Search {
   limit: Limit = 10,  // show at most N cards
 }
 
+data Export {
+  rescue: Bool,  // leave out damaged cards, and name them
+}
+
 type Terms = List<Text> where not it.is_empty()
 type Limit = Int where it >= 1
 
 Command is cli.Cli { change as "edit" }
 Search is cli.Cli { limit as "-n --limit" }
+Export is cli.Cli
 
 type BadRequest = no_words(term: Text) | no_such_card(id: Text)
+data CardsLost { count: Int, out_of: Size }
 
 fn edit_store(folder: Path, input: Path?) {
   var reader = script.Reader.new()
@@ -75,7 +82,34 @@ fn print_card(folder: Path, id: Str) {
 }
 
 fn print_export(folder: Path) {
-  all_cards = store.open(folder).collection().sorted_cards()
+  print_as_changes(store.open(folder).collection().sorted_cards())
+}
+
+fn print_rescue(folder: Path) {
+  rescue = store.open(folder).rescue()
+
+  // These come first, so that a kill or a closed pipe can't leave a `publish` with no warning.
+  for loss in rescue.losses { io.print_error("cards: {describe_loss(loss)}") }
+
+  print_as_changes(rescue.cards)
+  if not rescue.losses.is_empty() {
+    fail CardsLost {
+      count: rescue.published_count - rescue.cards.size,
+      out_of: rescue.published_count,
+    }
+  }
+}
+
+fn describe_loss(loss: generation.Loss) -> Text {
+  match loss {
+    :card(id) => "card {id} is damaged or can't be read, so it's lost"
+    :page(first_id) =>
+      "part of the list of cards is damaged or can't be read, so the cards there are lost, "
+        + "starting with {first_id}"
+  }
+}
+
+fn print_as_changes(all_cards: [cards.Card]) {
   io.with_stdout(print => {
     for card in all_cards { print("add {card.id}\n{script.card_lines(card)}\n") }
     print("publish\n")
@@ -100,7 +134,8 @@ fn run(command: Command) {
     :change(folder, file) => edit_store(folder.path(), file?.path())
     :search(folder, terms, options) => print_search(folder.path(), terms, options)
     :show(folder, id) => print_card(folder.path(), id)
-    :export(folder) => print_export(folder.path())
+    :export(folder, options) if options.rescue => print_rescue(folder.path())
+    :export(folder, _) => print_export(folder.path())
     :status(folder) => print_status(folder.path())
     :check(folder) => check_store(folder.path())
   }
@@ -134,6 +169,8 @@ fn run_and_report() -> u8 {
       store.NotConfirmed(e) => {
         report(3, "generation {e.number} may not have been published: {e.cause.unquoted()}")
       }
+      CardsLost(e) =>
+        report(3, "lost {e.count.with_commas()} of {e.out_of.with_noun("card", "cards")}")
       blocks.Damaged(_) => report(3, "the generation file is damaged, or is in another format")
       io.Error(e) => report(3, e.unquoted())
     }

@@ -288,7 +288,7 @@ test "two coaches can start the same store at once" with scenarios {
 }
 
 test "a reader beside a publish sees one whole generation" with scenarios {
-  reader = reads[each(0..reads.size)]
+  reader = reads.get(each(0..=reads.size)) else "export s --rescue"
   with_store(() => {
     if each(true, false) {
       check_concurrent(reader, "edit s", reads: reads, second_input: second_changes)

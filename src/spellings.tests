@@ -1,6 +1,6 @@
-// Runs cards and phrases in random spellings through the real main, and through a model that reads
-// them as they'd be typed on an English keyboard.
-import server/scenarios { run_command }
+// Runs cards and phrases in many spellings through the real main. Random ones also go through a
+// model that reads them as they'd be typed on an English keyboard.
+import server/scenarios { CommandResult, read_file_bytes, run_command, write_file }
 import ./main as program
 
 // Pieces are joined with nothing between them, so they meet inside words too.
@@ -62,5 +62,80 @@ test "a phrase finds just the cards that have its words, however either is spell
         expect run_command("search s \"{typed}\"") == expected
       }
     }
+  })
+}
+
+const dikes = "   Adaptation is cheaper\n   Bjørn Sæther, 2020\n"
+const names = "   Small states adapt\n   Yıldırım, Đặng, Guðni, Ħili, Þór, Lebœuf and BJORN, 2019\n"
+const strike = "   Strikes work\n   Wałęsa, Łódź, 1981\n"
+
+const sample = """
+  add dikes
+  summary: Adaptation is cheaper
+  citation: Bjørn Sæther, 2020
+  > Seas rose 1½ feet.² Dikes held.
+
+  add names
+  summary: Small states adapt
+  citation: Yıldırım, Đặng, Guðni, Ħili, Þór, Lebœuf and BJORN, 2019
+  > The war began, and prices rose 1 point.
+
+  add strike
+  summary: Strikes work
+  citation: Wałęsa, Łódź, 1981
+  > World War Ⅱ began, and the coŀlecció rose ½ point.
+
+  publish
+
+  """
+
+// What a build that wrote format 1 made of `sample`. Its index has other words than today's.
+const sample_in_format_1: [u8] = embed "golden/format-1-names"
+
+fn expect_output(command: Str, stdout: Str, input: Str = "") {
+  expect run_command(command, input: input) == CommandResult { stdout }
+}
+
+fn expect_sample_answers() {
+  expect_output(
+    `search s bjorn BJØRN saether "walesa lodz"`,
+    "1. dikes (score 1.5637)\n{dikes}2. strike (score 0.9808)\n{strike}"
+      + "3. names (score 0.4384)\n{names}3 of 3 matches\n",
+  )
+
+  for terms in [`"yildirim dang gudni hili thor leboeuf"`, `"war began" "rose point"`] {
+    expect_output("search s {terms}", "1. names (score 0.9148)\n{names}1 of 1 match\n")
+  }
+
+  expect_output(
+    `search s "world war ii began" col·lecció --all`,
+    "1. strike (score 1.9617)\n{strike}1 of 1 match\n",
+  )
+
+  expect_output(
+    `search s "rose 1 1/2 feet dikes held"`,
+    "1. dikes (score 1.0571)\n{dikes}1 of 1 match\n",
+  )
+
+  expect_output("export s", sample)
+  expect_output("export s --rescue", sample)
+}
+
+test "cards are found by their plain spellings, and print as they were written" with scenarios {
+  scenarios.run(program.main, autostart: false, () => {
+    expect_output("edit s", "published generation 1: 3 cards\n", input: sample)
+    expect_sample_answers()
+  })
+}
+
+test "a publish with no changes makes an old store the same as a fresh one" with scenarios {
+  scenarios.run(program.main, autostart: false, () => {
+    write_file("s/generation", sample_in_format_1)
+    expect_output("export s", sample)
+    expect_output("edit s", "published generation 2: 3 cards\n", input: "publish")
+    expect_sample_answers()
+
+    expect run_command("edit fresh", input: "{sample}publish").exit_code == 0
+    expect read_file_bytes("s/generation") == read_file_bytes("fresh/generation")
   })
 }

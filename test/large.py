@@ -51,3 +51,21 @@ for phrase in "w1", "w5000", "w1 w2 w1", passages[min(passages)]:
 # The first publish is empty, so that both stores end at generation 2.
 run("edit", "fresh", input="publish\n" + run("export", "store"))
 assert filecmp.cmp("store/generation", "fresh/generation", shallow=False)
+
+# One flipped bit in one card costs a rescue just that card.
+exported = run("export", "store")
+assert run("export", "store", "--rescue") == exported
+lost = sorted(passages)[45_000]
+with open("store/generation", "r+b") as file:
+    contents = file.read()
+    at = contents.index(passages[lost].encode())
+    file.seek(at)
+    file.write(bytes([contents[at] ^ 1]))
+
+rescue = subprocess.run([PROGRAM, "export", "store", "--rescue"], capture_output=True, text=True)
+assert rescue.returncode == 3
+assert rescue.stdout == exported.replace(f"add {lost}\n{lines_of(lost)}\n", "")
+assert rescue.stderr.splitlines() == [
+    f"cards: card {lost} is damaged or can't be read, so it's lost",
+    "cards: lost 1 of 90,000 cards",
+]

@@ -33,7 +33,7 @@ expect_output '1. seas (score 0.6856)
 
 # Output that's lost counts as a file that can't be written.
 for command in 'search evidence sea' 'edit evidence' 'status evidence' 'check evidence' \
-    'show evidence seas' 'export evidence' --help; do
+    'show evidence seas' 'export evidence' 'export evidence --rescue' --help; do
   code=0
   echo publish | "$PROGRAM" $command > /dev/full 2> errors || code=$?
   [ "$code" = 3 ] || { echo "$command exited with $code when its output was lost"; exit 1; }
