@@ -71,7 +71,8 @@ pub fn Reader.open(take file: io.File, mark: Str) -> Reader {
   claim if succeeds { result.name() == (old file).name }
   claim every contents: List<u8> {
     if succeeds and result.has_read(contents) {
-      contents.size >= footer_size
+      contents.starts_with(mark)
+        and contents.size >= footer_size
         and result.root.size == contents.load_le64(contents.size - footer_size)
         and result.root.at + result.root.size == contents.size - footer_size
     }

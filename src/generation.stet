@@ -40,13 +40,18 @@ pub type Encoding {
 
 pub spec fn Encoding.number(self) -> Int { @root.number }
 
-// The file has the corpus's cards, in order of id, and its whole index.
-pub spec fn Encoding.is_whole(self) -> Bool {
+// The file has the corpus's cards, in order of id. Its index may be outdated, or damaged.
+pub spec fn Encoding.has_its_cards(self) -> Bool {
   blocks.has_root(@contents, @root)
-    and @root.spans == @corpus.spans
     and @root.cards.lists(@card_entries, @contents)
-    and @root.words.lists(@word_entries, @contents)
     and has_cards(@contents, @card_entries, @corpus.cards)
+}
+
+// It has their whole index too.
+pub spec fn Encoding.is_whole(self) -> Bool {
+  @has_its_cards()
+    and @root.spans == @corpus.spans
+    and @root.words.lists(@word_entries, @contents)
     and has_positions(@contents, @word_entries, @corpus.index.positions)
     and every word, _ in @corpus.index.positions { @word_entries.any(entry => entry.key == word) }
 }
@@ -134,8 +139,13 @@ pub type Generation {
 }
 
 // This generation was opened from the encoding's file, and every read so far has agreed with it.
+pub spec fn Generation.has_cards_from(self, encoding: Encoding) -> Bool {
+  encoding.has_its_cards() and encoding.root == @root and @reader.has_read(encoding.contents)
+}
+
+// The same, and that file's index is whole.
 pub spec fn Generation.is_from(self, encoding: Encoding) -> Bool {
-  encoding.is_whole() and encoding.root == @root and @reader.has_read(encoding.contents)
+  @has_cards_from(encoding) and encoding.is_whole()
 }
 
 pub spec fn Generation.name(self) -> Str { @reader.name() }
@@ -143,8 +153,15 @@ pub spec fn Generation.name(self) -> Str { @reader.name() }
 pub fn Generation.open(take file: io.File) -> Generation {
   claim if succeeds { result.name() == (old file).name }
   claim every encoding: Encoding {
-    if succeeds and encoding.is_whole() and io.holds((old file).name, encoding.contents) {
-      result.is_from(encoding)
+    if succeeds and encoding.has_its_cards() and io.holds((old file).name, encoding.contents) {
+      result.has_cards_from(encoding)
+    }
+  }
+
+  // A file with any other mark is refused.
+  claim every contents: List<u8> {
+    if succeeds and io.holds((old file).name, contents) {
+      contents.starts_with(if result.is_outdated { format_1_mark } else { format_mark })
     }
   }
 
@@ -155,11 +172,16 @@ pub fn Generation.open(take file: io.File) -> Generation {
 }
 
 pub fn Generation.number(self) -> Number { @root.number }
-pub fn Generation.spans(self) -> read Spans { @root.spans }
+
+pub fn Generation.spans(self) -> read Spans {
+  proved require not @is_outdated
+
+  @root.spans
+}
 
 pub fn Generation.find_card(self, id: Str) -> Card? {
   claim every encoding: Encoding {
-    if succeeds and @is_from(encoding) {
+    if succeeds and @has_cards_from(encoding) {
       match result {
         some(card) => card.id == id and encoding.corpus.cards.has(card)
         none => encoding.corpus.cards.all(card => card.id != id)
@@ -172,7 +194,7 @@ pub fn Generation.find_card(self, id: Str) -> Card? {
 
 pub fn Generation.card_numbered(self, number: Size) -> Card {
   claim every encoding: Encoding {
-    if succeeds and @is_from(encoding) { encoding.corpus.cards.get(number) == result }
+    if succeeds and @has_cards_from(encoding) { encoding.corpus.cards.get(number) == result }
   }
 
   @card_at(@root.cards.numbered(@reader, number))
@@ -180,7 +202,7 @@ pub fn Generation.card_numbered(self, number: Size) -> Card {
 
 fn Generation.card_at(self, location: blocks.Location) -> Card {
   claim every encoding: Encoding {
-    if succeeds and @is_from(encoding) {
+    if succeeds and @has_cards_from(encoding) {
       every at, entry in encoding.card_entries {
         if entry.location == location {
           encoding.corpus.cards.get(at) == result and result.id == entry.key
@@ -194,7 +216,7 @@ fn Generation.card_at(self, location: blocks.Location) -> Card {
 
 pub fn Generation.collection(self) -> Collection {
   claim every encoding: Encoding {
-    if succeeds and @is_from(encoding) { result.is_of(encoding.corpus.cards) }
+    if succeeds and @has_cards_from(encoding) { result.is_of(encoding.corpus.cards) }
   }
 
   locations = @root.cards.all(@reader)
@@ -203,7 +225,7 @@ pub fn Generation.collection(self) -> Collection {
   for done, location in locations {
     invariant added.size == done and collection.is_of(added)
     invariant every encoding: Encoding {
-      if @is_from(encoding) {
+      if @has_cards_from(encoding) {
         locations == encoding.card_entries.map(entry => entry.location)
           and added.is_prefix_of(encoding.corpus.cards)
       }
@@ -219,6 +241,8 @@ pub fn Generation.collection(self) -> Collection {
 
 // The part of the index that's about these words.
 pub fn Generation.positions_of(self, words: [Text]) -> index.Positions {
+  proved require not @is_outdated
+
   claim every encoding: Encoding {
     if succeeds and @is_from(encoding) { index.is_taken_from(encoding.corpus.index, result, words) }
   }
@@ -262,6 +286,8 @@ fn Generation.positions_of_word(self, word: Text) -> List<Size>? {
 
 // Reads every byte, and fails unless the file is the one that its cards would make afresh.
 pub fn Generation.check(self) {
+  proved require not @is_outdated
+
   sorted_cards = @collection().sorted_cards()
   if not @reader.is_exactly(encode(@root.number, sorted_cards)) { fail Damaged {} }
 }

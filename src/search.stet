@@ -56,6 +56,8 @@ spec fn is_above(found: Found, other: Card, other_score: F64) -> Bool {
 }
 
 pub fn run(generation: Generation, terms: [Term], needs: Needs, limit: Int) -> Results {
+  proved require not generation.is_outdated
+
   claim never uses files except [files.read]
   claim every encoding: Encoding {
     if succeeds and generation.is_from(encoding) {
@@ -83,6 +85,8 @@ pub fn run(generation: Generation, terms: [Term], needs: Needs, limit: Int) -> R
 }
 
 fn find_each(generation: Generation, terms: [Term]) -> List<List<Matches>> {
+  proved require not generation.is_outdated
+
   claim every encoding: Encoding {
     if succeeds and generation.is_from(encoding) {
       ranking.are_matches(result, encoding.corpus.cards, terms)

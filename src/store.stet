@@ -21,10 +21,10 @@ pub data Published { number: generation.Number, card_count: Size }
 
 fn generation_path(folder: Path) -> Path { "{folder}/generation" }
 
-// Every read of the store's file so far has agreed with a file that `generation.encode` could
-// write.
+// Every read of the store's file so far has agreed with a file that has the encoding's cards, in
+// either format.
 spec fn has_held(folder: Path, encoding: Encoding) -> Bool {
-  encoding.is_whole() and io.holds(generation_path(folder).display(), encoding.contents)
+  encoding.has_its_cards() and io.holds(generation_path(folder).display(), encoding.contents)
 }
 
 // The system has said that there's no such file. No other failure means that a store is empty.
@@ -36,7 +36,7 @@ pub fn open(folder: Path) -> Generation {
   claim (fails NothingPublished) == was_missing(folder)
   claim if succeeds { result.name() == generation_path(folder).display() }
   claim every encoding: Encoding {
-    if succeeds and has_held(folder, encoding) { result.is_from(encoding) }
+    if succeeds and has_held(folder, encoding) { result.has_cards_from(encoding) }
   }
 
   remove_leftovers(folder)
@@ -49,6 +49,11 @@ pub fn open(folder: Path) -> Generation {
 
 // Opens a generation whose index can be used. Only a publish brings an older one up to date.
 pub fn open_indexed(folder: Path) -> Generation {
+  claim if succeeds { not result.is_outdated }
+  claim every encoding: Encoding {
+    if succeeds and has_held(folder, encoding) and encoding.is_whole() { result.is_from(encoding) }
+  }
+
   latest = open(folder)
   if latest.is_outdated { fail Outdated {} }
 
