@@ -24,6 +24,20 @@ pub spec fn has_block<T: Bytes<bytes.Anywhere>>(
     and bytes.spells(contents[location.at..location.at + location.size], value)
 }
 
+pub spec fn passes_checksum(contents: [u8], location: Location) -> Bool {
+  location.at + location.size <= contents.size
+    and crc.crc32c_of(0, contents[location.at..location.at + location.size]) == location.checksum
+}
+
+// `contents` was once `intact`. The block at `location` is unchanged, or its checksum shows that it
+// isn't.
+pub spec fn hides_no_damage(contents: [u8], intact: [u8], location: Location) -> Bool {
+  end = location.at + location.size
+  if passes_checksum(contents, location) {
+    end <= intact.size and contents[location.at..end] == intact[location.at..end]
+  }
+}
+
 // The footer leads to a block that is `root`.
 pub spec fn has_root<T: Bytes<bytes.Anywhere>>(contents: [u8], root: T) -> Bool {
   end = contents.size - footer_size
@@ -63,15 +77,18 @@ pub fn Writer.finish<T: Bytes<bytes.Anywhere>>(take self, root: T) -> List<u8> {
 pub type Reader { file: io.File, size: Size, pub readonly root: Location }
 
 // Every read of the file so far has agreed with `contents`.
-pub spec fn Reader.has_read(self, contents: [u8]) -> Bool { io.holds(@file.name, contents) }
+pub spec fn Reader.has_read(self, contents: [u8]) -> Bool {
+  @size == contents.size and io.holds(@file.name, contents)
+}
 
 pub spec fn Reader.name(self) -> Str { @file.name }
 
 pub fn Reader.open(take file: io.File, mark: Str) -> Reader {
   claim if succeeds { result.name() == (old file).name }
   claim every contents: List<u8> {
-    if succeeds and result.has_read(contents) {
-      contents.starts_with(mark)
+    if succeeds and io.holds((old file).name, contents) {
+      result.has_read(contents)
+        and contents.starts_with(mark)
         and contents.size >= footer_size
         and result.root.size == contents.load_le64(contents.size - footer_size)
         and result.root.at + result.root.size == contents.size - footer_size
@@ -88,6 +105,11 @@ pub fn Reader.open(take file: io.File, mark: Str) -> Reader {
   Reader { file, size, root: Location { at, size: root_size, checksum: footer.load_le32(8) } }
 }
 
+// The block is damaged, or the disk has failed a read.
+pub spec fn is_unreadable(contents: [u8], location: Location) -> Bool {
+  not passes_checksum(contents, location) or io.File.read_exact failed _
+}
+
 pub fn Reader.get<T: Bytes<bytes.Anywhere> + Owned>(self, location: Location) -> T {
   claim every contents: List<u8>, value: T {
     if succeeds
@@ -95,6 +117,16 @@ pub fn Reader.get<T: Bytes<bytes.Anywhere> + Owned>(self, location: Location) ->
         and @has_read(contents)
         and has_block(contents, location, value) {
       bytes.is_copy(result, value)
+    }
+  }
+
+  // In a damaged file, a block reads as it was written, or else is refused for its checksum.
+  claim every contents: List<u8>, intact: List<u8>, value: T {
+    if bytes.is_lossless<T>()
+        and @has_read(contents)
+        and has_block(intact, location, value)
+        and hides_no_damage(contents, intact, location) {
+      if succeeds { bytes.is_copy(result, value) } else { is_unreadable(contents, location) }
     }
   }
 

@@ -80,7 +80,23 @@ pub fn Directory.numbered(self, reader: blocks.Reader, number: Size) -> Location
   entries.get(number % page_size)?.location else fail Damaged {}
 }
 
+// The page that has the entry with this place in order.
+pub spec fn page_of(place: Int) -> Int { place / page_size }
+pub spec fn first_on(page: Int) -> Int { page * page_size }
+
 pub fn Directory.page_entries(self, reader: blocks.Reader, number: Size) -> List<Entry> {
+  claim every contents: List<u8>, intact: List<u8>, written: List<Entry> {
+    if reader.has_read(contents)
+        and @lists(written, intact)
+        and blocks.hides_no_damage(contents, intact, @pages[number].location) {
+      if succeeds {
+        result == written[number * page_size..min((number + 1) * page_size, written.size)]
+      } else {
+        blocks.is_unreadable(contents, @pages[number].location)
+      }
+    }
+  }
+
   reader.get<Page>(@pages[number].location).entries
 }
 

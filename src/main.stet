@@ -86,6 +86,13 @@ fn print_export(folder: Path) {
 }
 
 fn print_rescue(folder: Path) {
+  // It only succeeds if it has printed what was rescued, and nothing was lost.
+  claim if succeeds {
+    any generation.Generation.rescue(_) returned found {
+      found.losses.is_empty() and print_as_changes(found.cards) returned _
+    }
+  }
+
   rescue = store.open(folder).rescue()
 
   // These come first, so that a kill or a closed pipe can't leave a `publish` with no warning.
