@@ -44,10 +44,9 @@ Blank lines and lines that start with `#` are skipped. Changes are kept only in 
        Okafor, Coastal Review, 2024
     2 of 2 matches
 
-Each argument is a term, and one with several words is a phrase. Case, punctuation and accents such
-as é's don't count, but ø and ł are letters of their own (NOTES.md has the other exceptions). A card
-matches if its summary, citation or passage has any of the terms, or with `--all`, if the card has
-every one. The ten best are shown, or `--limit N`. Scores are BM25 (k1 = 1.2, b = 0.75).
+Each argument is a term, and one with several words is a phrase. A card matches if its summary,
+citation or passage has any of the terms, or with `--all`, if the card has every one. The ten best
+are shown, or `--limit N`. Scores are BM25 (k1 = 1.2, b = 0.75).
 
     cards show evidence seas                   # print a card
     cards status evidence                      # the generation's number and size
@@ -56,6 +55,52 @@ every one. The ten best are shown, or `--limit N`. Scores are BM25 (k1 = 1.2, b 
 
 The exit code is 1 if a request is refused, 2 for a wrong command line, and 3 if a file is damaged or
 can't be read or written. That includes the output.
+
+## Spellings
+
+Case, punctuation and accents such as é's don't count. These spellings find each other too, in cards
+and searches alike. Cards still print as they were written.
+
+| Written | Counts as |
+|-|-|
+| ø, ł, đ, ð, ħ, ı, æ, œ, þ, with their capitals and accented forms | o, l, d, d, h, i, ae, oe, th |
+| The Roman numerals Ⅰ to ⅿ (U+2160 to U+217F) | Their letters, so `wwii` finds WWⅡ |
+| ¼, ½, ¾ and ⅐ to ⅞ (U+2150 to U+215E) | The fraction with a space on either side, so 1½ is `1 1/2` |
+| A letter that stands for several characters, such as ﬁ or ŀ | Those characters typed out: `fi`, `l·` |
+
+The limits:
+- Superscript digits are footnote marks and not words, so a phrase skips them. It skips other numbers
+  that aren't digits too, such as ① and ↀ.
+- Arabic and Hebrew vowel marks count, so a word with them and one without don't find each other.
+- Other letters that Unicode doesn't take apart, such as ĸ, ŋ and ŧ, are letters of their own.
+
+## A store from an earlier version
+
+There's no need to export before you upgrade. `show`, `export` and `edit` work on an old store, and
+its next publish brings it up to date, even one with no changes:
+
+    echo publish | cards edit evidence
+
+Until then, `search`, `status` and `check` say so and exit with 1. Afterwards, the earlier version
+can't read it.
+
+## Rescuing a damaged store
+
+A damaged card stops every `export` and publish. To move the other cards to a new store:
+
+    $ cards export evidence --rescue > rescued.txt
+    cards: card seas is damaged or can't be read, so it's lost
+    cards: lost 1 of 2 cards
+    $ cards edit new-evidence rescued.txt
+
+A rescue prints every card that its checksum shows to be whole, and never changes the generation. It
+exits with 3 if any card was lost, and else with 0, even if the words' positions are damaged.
+
+- The list of cards is kept in parts of up to 128, in order of id. If a part is damaged, all of its
+  cards are lost, and only the first can be named.
+- The list is reached through the format's mark at the start of the file, and the table of contents
+  at its end. If either is damaged, as when the file is cut short, nothing can be rescued. A rescue
+  then prints nothing, says that the file is damaged and exits with 3.
 
 ## How it's stored
 
@@ -81,6 +126,12 @@ So a publish costs as much as the whole collection, however small the change. Wi
   number. It starts from no cards only if the system says that the file is missing. It saves at most
   one file, and none if a change was refused, and succeeds only after a durable save. Nothing else
   changes a file, apart from removing a killed publish's leftovers.
+- **An upgrade** is such a publish. It needs only the old file's cards to be whole, and indexes them
+  afresh. No search, status or check uses the index of a file that has the old format's mark.
+- **A rescue** finds only cards that were published, unaltered. Each card that it leaves out is on its
+  list of losses, by id or by its part of the list of cards. Unless the disk fails a read, that only
+  happens if the card or that part fails its checksum. It succeeds only if there are no losses.
+  Printing the cards and the losses is only tested.
 - **Only a `publish` line** leads to a publish, which gets just the changes that the reader handed over
   for that line. That those are the ones that the coach wrote is only tested.
 - **The file** has every card and the whole index. Reading gives back the card with an id, all the
@@ -91,7 +142,10 @@ Where those proofs stop:
 - They run from a list of changes to the bytes that are saved, and from a file and a list of terms to
   the results. Reading cards and the command line, and what's printed, are outside them.
 - What's said of reading, searching and the generation that a publish builds on supposes that the file
-  reads as this format's writer left it. It says nothing of a damaged file.
+  reads as its writer left it. It says nothing of a damaged file. That the earlier version laid its
+  cards out as this one does is only tested.
+- What's said of a rescue supposes that the table of contents is whole, and that no damage gets past a
+  checksum (CRC-32C). That an undamaged block passes its checksum is only tested.
 - They're about commands that succeed, and don't show that a fair one does.
 - For text that isn't all ASCII, "its words" are whatever the splitter returns.
 - A score is what the formula gives in floats, with each term's part rounded to a multiple of 2^-40.
@@ -108,12 +162,14 @@ Where those proofs stop:
 - Whole commands, from the input to what's printed. After random histories, results, ties and limits
   are compared with a model that has no index, and the file is compared with a fresh store's.
 - That rare words and repeated matches count for more.
-- That a store from an earlier build gives the same answers. src/golden has one of 300 cards, and a
-  checksum pins how each Unicode character is split and folded.
-- Splitting text that isn't ASCII: which characters end a word, for all of Unicode, and samples of
-  case and accents.
+- Stores from earlier builds, which are in src/golden: what each command does with them, that an
+  upgrade gives a fresh store's file, and failures at each file operation of one. A checksum pins how
+  each Unicode character is split and folded.
+- Splitting text that isn't ASCII: which characters end a word and the spellings above, for all of
+  Unicode, and samples of case and accents. Phrases in random spellings are compared with a model.
 - Reading changes, and `export`, `status` and `check`.
-- Damage. Tests damage each byte of a file in turn, and then read it, check it and publish on it.
+- Damage. Tests damage each byte of a file in turn, and then read it, check it, publish on it and
+  rescue it.
 
 ## What's checked at run time
 

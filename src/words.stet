@@ -4,8 +4,8 @@
 // formats.tests fails if that's forgotten.
 import unicode
 
-// The words of `text` in order, in lower case and without accents. A word is a run of letters and
-// digits, in any script.
+// The words of `text` in order, in lower case and in their plain spelling. A word is a run of
+// letters and digits, in any script.
 pub fn split(text: Str) -> List<Text> {
   claim if text.is_ascii() {
     result.map(word => word.bytes) == ascii_words([], text.bytes)
