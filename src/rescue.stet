@@ -1,4 +1,4 @@
-// Reads the cards that are still whole in a damaged generation. It uses nothing of the index.
+// Reads the cards that are still whole in a damaged generation. It needs none of the words.
 part of generation
 
 pub type Loss =
