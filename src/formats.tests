@@ -147,6 +147,7 @@ test "format 1's index answers nothing, and only a publish rewrites the store" w
 }
 
 test "whatever fails during an upgrade, the store is the old one or the new" with scenarios {
+  set_time_limit(120s)
   reads: List<Text> = ["status s", "check s", "export s", "search s sea-level"]
   with_store(format_1, () => check_all_or_nothing("edit s", input: "publish", reads: reads))
 }
