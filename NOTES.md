@@ -10,14 +10,18 @@ None.
    publishes at the same time doesn't undo them.
 3. A deleted or replaced card leaves nothing behind: results and scores are those of a fresh index of
    the remaining cards.
-4. A phrase finds every card that has its words adjacent and in order, and no other card, whichever
-   of the spellings in README.md either of them uses.
+4. I get every card that fits my search and no other, with stars, parts and `--not` too. A phrase's
+   words are adjacent and in order, within one part, whichever of the spellings in README.md the card
+   or the search uses.
 5. Rare words and repeated matches count for more, and the best card comes first.
 6. If the files are damaged, I'm told so. I never get wrong results from them.
 7. After I upgrade and publish, I have every card as I wrote it, and my results and scores are those
    of a fresh store. Until then, nothing rewrites my store, and its old index answers nothing.
 8. A rescue never gives me an altered card, and never leaves one out without saying so. Damage to one
    card costs me only that card.
+9. An excerpt never misquotes. Apart from its marks and spacing, it's one unbroken stretch of that
+   card's passage as written, and it shows where it was cut.
+10. `--context` and `--not` never change a score, or the order of the remaining cards.
 
 ## Other rules that a user would notice
 - An id is made of ASCII letters, digits, `.`, `_` and `-`, and doesn't start with `-`. Its case counts,
@@ -41,11 +45,17 @@ None.
   punctuation.
 - A phrase may span punctuation and a passage's lines, but not two parts of a card. Matches that
   overlap each count.
-- A phrase is scored as one term, by how many cards have the whole phrase. A term that's repeated in a
-  search counts once. Equal scores are in order of id, by ASCII code. Scores are compared before
-  they're rounded for printing.
+- A `*` is judged after the spellings are applied. So `½*` and `ŀ*` are refused, as `1/2 *` and `l·*`
+  are. So is `war**`. Punctuation may follow a star, as in `econom*-growth`.
+- A label counts only at the very start of a term, and only once: `summary:citation:x` looks for the
+  phrase "citation x" in summaries.
+- A phrase is scored as one term, by how many cards have the whole phrase. Equal scores are in order of
+  id, by ASCII code. Scores are compared before they're rounded for printing.
+- A `--not` term that starts with a dash has to be joined to it, as in `--not=-ism`.
+- An excerpt's pieces end only at ASCII spaces, tabs and line breaks. A no-break space, or any other
+  that Unicode has, stays inside its piece as written. A `**` or `...` in a passage isn't escaped.
 - A store in a format that the program doesn't know is refused by every command, even a rescue. One
-  from the earlier version is called damaged, like any other, if its table of contents is.
+  from an earlier version is called damaged, like any other, if its table of contents is.
 - A rescue treats a card that the disk won't read as a damaged one. It names what's lost before it
   prints the first card, and says how many were lost after the last.
 - A search that finds nothing succeeds.
