@@ -1,0 +1,45 @@
+// What a debater can search for, and how it's typed.
+import ./words
+
+// A word of a search. With a star, it stands for every word that begins with its letters.
+pub data Pattern { letters: Text, has_star: Bool = false }
+pub Pattern is Ordered
+
+pub spec fn Pattern.stands_for(self, word: Str) -> Bool {
+  if @has_star { word.starts_with(@letters) } else { word == @letters }
+}
+
+// The words of a phrase, or a single word.
+pub type Term = List<Pattern> where not it.is_empty()
+
+pub table Problem | message: Str {
+  no_words        | "has no words in it"
+  stray_star      | "has a * that isn't at the end of a word"
+}
+
+pub data BadTerm { text: Text, problem: Problem }
+
+pub fn parse(text: Str) -> Term fails BadTerm {
+  phrase = parse_phrase(text) else fail BadTerm { text, problem: :stray_star }
+  Term.of(phrase) else fail BadTerm { text, problem: :no_words }
+}
+
+// Returns none if a star isn't at the end of a word.
+fn parse_phrase(text: Str) -> List<Pattern>? {
+  var phrase = List<Pattern>()
+  stretches = text.split('*').list()
+  for at, stretch in stretches {
+    for letters in take words.split(stretch) { phrase.push(Pattern { letters }) }
+
+    after_star = stretches.get(at + 1) else break
+    if not ends_in_word(stretch) or starts_in_word(after_star) { return none }
+    phrase[phrase.size - 1].has_star = true
+  }
+
+  phrase
+}
+
+// These ask whether one more letter would join a word. That leaves it to the splitter to say what
+// an accent, a soft hyphen or a letter such as ŀ does beside a star.
+fn ends_in_word(text: Str) -> Bool { words.split("{text}x").size == words.split(text).size }
+fn starts_in_word(text: Str) -> Bool { words.split("x{text}").size == words.split(text).size }
