@@ -3,6 +3,7 @@ part proofs/corpus
 
 import ./cards { Card }
 import ./index { Index }
+import ./terms { Pattern }
 import ./words
 
 // Each field ends with an empty slot.
@@ -95,7 +96,7 @@ pub fn Spans.words_in(self, card: Size) -> Int {
 pub data Matches { card: Size, count: Int }
 
 // How often the words of `phrase` are adjacent and in order within one of the card's fields.
-pub spec fn times_in(card: Card, phrase: [Text]) -> Int {
+pub spec fn times_in(card: Card, phrase: [Pattern]) -> Int {
   opaque
 
   times_in_field(words.of(card.summary), phrase)
@@ -103,17 +104,17 @@ pub spec fn times_in(card: Card, phrase: [Text]) -> Int {
     + times_in_field(words.of(card.passage), phrase)
 }
 
-spec fn times_in_field(field: [Text], phrase: [Text]) -> Int {
+spec fn times_in_field(field: [Text], phrase: [Pattern]) -> Int {
   range_list(0, field.size).count(start => is_at(field, start, phrase))
 }
 
-spec fn is_at(field: [Text], start: Int, phrase: [Text]) -> Bool {
+spec fn is_at(field: [Text], start: Int, phrase: [Pattern]) -> Bool {
   0 <= start <= field.size - phrase.size
-    and every offset in 0..phrase.size { field[start + offset] == phrase[offset] }
+    and every offset in 0..phrase.size { phrase[offset].stands_for(field[start + offset]) }
 }
 
 // `matches` has each card that has the phrase, once, with how often it does, and no other card.
-pub spec fn lists_matches(matches: [Matches], cards: [Card], phrase: [Text]) -> Bool {
+pub spec fn lists_matches(matches: [Matches], cards: [Card], phrase: [Pattern]) -> Bool {
   is_by_card(matches)
     and matches.size == cards.count(card => times_in(card, phrase) > 0)
     and every each in matches {
@@ -132,20 +133,20 @@ pub spec fn has_card(matches: [Matches], card: Int) -> Bool {
   any each in matches { each.card == card }
 }
 
-// The cards that have `phrase`. `positions` only needs to have the phrase's own words.
-pub fn Spans.find(self, positions: index.Positions, phrase: [Text]) -> List<Matches> {
+// The cards that have `phrase`. `fits` only needs to have the phrase's own words.
+pub fn Spans.find(self, fits: index.Fits, phrase: [Pattern]) -> List<Matches> {
   require not phrase.is_empty()
 
   claim every corpus: Corpus {
-    if self == corpus.spans and index.is_taken_from(corpus.index, positions, phrase) {
+    if self == corpus.spans and index.is_taken_from(corpus.index, fits, phrase) {
       lists_matches(result, corpus.cards, phrase)
     }
   }
 
-  starts = index.find_phrase(positions, phrase)
+  starts = index.find_phrase(fits, phrase)
   matches = @count_by_card(starts)
   prove every corpus: Corpus {
-    if self == corpus.spans and index.is_taken_from(corpus.index, positions, phrase) {
+    if self == corpus.spans and index.is_taken_from(corpus.index, fits, phrase) {
       lists_matches(matches, corpus.cards, phrase)
     }
   } by {

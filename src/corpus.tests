@@ -1,3 +1,5 @@
+import ./helpers { fits_in }
+
 const sample: List<Card> = [
   Card { id: "a", summary: "Ice melts", citation: "Ice Lab", passage: "Thin ice" },
   Card { id: "b", summary: "?", citation: "?", passage: "?" },
@@ -13,6 +15,7 @@ test "words are counted for each card, in all three of its fields" {
 
 test "matches are counted for the card that they're in" {
   corpus = build(sample)
-  expect corpus.spans.find(corpus.index.positions, ["ice"])
+  ice = terms.parse("ice")
+  expect corpus.spans.find(fits_in(corpus.index, ice), ice)
     == [Matches { card: 0, count: 3 }, Matches { card: 2, count: 1 }]
 }

@@ -1,4 +1,5 @@
-// Finds a block by its key, or by its key's place in order, and reads just one page to do it.
+// Finds a block by its key, or by its key's place in order, and reads just one page to do it. It
+// also finds all the keys that start in the same way.
 import bytes { Bytes }
 import ./blocks { Damaged, Location }
 
@@ -65,6 +66,28 @@ pub fn Directory.find(self, reader: blocks.Reader, key: Str) -> Location? {
   page = try @pages.get(@pages.partition_point(each => each.key <= key) - 1)
   entries = reader.get<Page>(page.location).entries
   entries.first_where(entry => entry.key == key)?.location
+}
+
+// The entries whose keys start with `prefix`. It reads only the pages that could have one.
+pub fn Directory.starting_with(self, reader: blocks.Reader, prefix: Str) -> List<Entry> {
+  claim every contents: List<u8>, written: List<Entry> {
+    if succeeds and reader.has_read(contents) and @lists(written, contents) {
+      result == written.filter(entry => entry.key.starts_with(prefix))
+    }
+  }
+
+  var found = List<Entry>()
+  for number, page in @pages {
+    is_too_early = @pages.get(number + 1) is some(next) and next.key <= prefix
+    is_too_late = page.key > prefix and not page.key.starts_with(prefix)
+    if is_too_early or is_too_late { continue }
+
+    found.append(
+      reader.get<Page>(page.location).entries.filter(entry => entry.key.starts_with(prefix))
+    )
+  }
+
+  found
 }
 
 // `number` comes from the same file, so the file is at fault if there's no such entry.

@@ -17,6 +17,11 @@ test "every key is found, on either side of a page's edge, and no other key is" 
     expect directory.numbered(reader, number) == entry.location
   }
 
+  for prefix in ["", "/", "0", "1", "12", "127", "128", "1280", "2", "25", "256", "3"] {
+    expect directory.starting_with(reader, prefix)
+      == entries.filter(entry => entry.key.starts_with(prefix))
+  }
+
   expect directory.find(reader, "") is none
   expect directory.all(reader) == entries.map(entry => entry.location)
   expect directory.numbered(reader, size) fails Damaged {}

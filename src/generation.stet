@@ -11,6 +11,7 @@ import ./cards { Card, Collection }
 import ./corpus { Corpus, Spans }
 import ./directory { Directory, Entry }
 import ./index
+import ./terms { Pattern }
 
 // No checksum covers a mark, so they differ in several bytes, and one damaged byte can't turn
 // either into the other. Format 1 has the same layout, but its index has other words.
@@ -240,28 +241,32 @@ pub fn Generation.collection(self) -> Collection {
 }
 
 // The part of the index that's about these words.
-pub fn Generation.positions_of(self, words: [Text]) -> index.Positions {
+pub fn Generation.positions_of(self, phrase: [Pattern]) -> index.Fits {
   proved require not @is_outdated
 
   claim every encoding: Encoding {
-    if succeeds and @is_from(encoding) { index.is_taken_from(encoding.corpus.index, result, words) }
+    if succeeds and @is_from(encoding) {
+      index.is_taken_from(encoding.corpus.index, result, phrase)
+    }
   }
 
-  var found: index.Positions = Map()
-  distinct = Set.of(words).keys()
-  for done, word in distinct {
+  var found: index.Fits = Map()
+  for done, pattern in phrase {
     invariant every encoding: Encoding {
       if @is_from(encoding) {
-        every each in distinct[..done] {
-          found.get(each) == encoding.corpus.index.positions.get(each)
+        every each in phrase[..done] { found.has(each) } and every each, positions in found {
+          index.lists_fits(positions, encoding.corpus.index.slots, each)
         }
-          and every each, positions in found {
-            encoding.corpus.index.positions.get(each) == positions
-          }
       }
     }
 
-    if @positions_of_word(word) is some(positions) { found[word] = positions }
+    if found.has(pattern) { continue }
+
+    found[pattern] = if pattern.has_star {
+      @positions_of_prefix(pattern.letters)
+    } else {
+      @positions_of_word(pattern.letters) else []
+    }
   }
 
   found
@@ -273,13 +278,35 @@ fn Generation.positions_of_word(self, word: Text) -> List<Size>? {
   }
 
   location = try @root.words.find(@reader, word)
-  saved = @reader.get<WordPositions>(location)
   prove every encoding: Encoding {
     if @is_from(encoding) {
       any entry in encoding.word_entries { entry.key == word and entry.location == location }
     }
   }
 
+  @positions_at(location)
+}
+
+fn Generation.positions_of_prefix(self, prefix: Text) -> List<Size> {
+  var positions = List<Size>()
+  for entry in @root.words.starting_with(@reader, prefix) {
+    positions.append(@positions_at(entry.location))
+  }
+
+  positions.sort_by_int(position => position)
+  positions
+}
+
+fn Generation.positions_at(self, location: blocks.Location) -> List<Size> {
+  claim every encoding: Encoding {
+    if succeeds and @is_from(encoding) {
+      every entry in encoding.word_entries {
+        if entry.location == location { encoding.corpus.index.positions.get(entry.key) == result }
+      }
+    }
+  }
+
+  saved = @reader.get<WordPositions>(location)
   if saved.positions.last() is some(last) and last >= @root.spans.slot_count() { fail Damaged {} }
   take saved.positions
 }

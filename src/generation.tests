@@ -13,13 +13,24 @@ fn open_bytes(contents: [u8]) -> Generation {
   Generation.open(io.open("file"))
 }
 
+fn positions_by_word(opened: Generation, words: [Text]) -> index.Positions {
+  fits = opened.positions_of(words.map(letters => Pattern { letters }))
+  Map.of_pairs(fits.map((pattern, positions) => (copy pattern.letters, copy positions)))
+}
+
 test "cards and positions read back" {
   opened = open_bytes(encode(7, sample))
   expect opened.number() == 7
   expect opened.find_card("b") == sample[1] and opened.find_card("c") is none
   expect opened.card_numbered(0) == sample[0]
-  expect opened.positions_of(["ice", "ng", "sun", "ice"])
-    == Map.of_pairs<Text, List<Size>>([("ice", [0, 7]), ("ng", [3, 12])])
+  expect positions_by_word(opened, ["ice", "ng", "sun", "ice"])
+    == Map.of_pairs<Text, List<Size>>([("ice", [0, 7]), ("ng", [3, 12]), ("sun", [])])
+}
+
+test "a star has the positions of every word that it stands for, in order" {
+  opened = open_bytes(encode(1, sample))
+  expect opened.positions_of(terms.parse("202* 2020* 202 20200* n*")).values()
+    == [[4, 13], [4], [], [], [3, 12]]
 }
 
 test "any cards, and their whole index, read back" (cards: List<Card>) {
@@ -32,13 +43,13 @@ test "any cards, and their whole index, read back" (cards: List<Card>) {
   opened = open_bytes(encode(1, collection.sorted_cards()))
   expect opened.collection().by_id == collection.by_id
   expect opened.spans() == built.spans
-  expect opened.positions_of(built.index.positions.keys()) == built.index.positions
+  expect positions_by_word(opened, built.index.positions.keys()) == built.index.positions
 }
 
 fn read_everything(contents: [u8]) {
   opened = open_bytes(contents)
   _ = opened.collection()
-  _ = opened.positions_of(corpus.build(sample).index.positions.keys())
+  _ = positions_by_word(opened, corpus.build(sample).index.positions.keys())
 }
 
 test "damage to any byte is noticed by whatever reads it" {

@@ -3,6 +3,7 @@
 // Think of all the fields of all the cards as one long row of slots, with a word in each, and an
 // empty slot after every field. A position is a slot's number. The empty slots keep a phrase from
 // running on from one field or card into the next.
+import ./terms { Pattern }
 
 // For each word, the positions that hold it, in rising order.
 pub type Positions = Map<Text, List<Size>>
@@ -53,44 +54,54 @@ fn Index.add_word(edit self, word: Text) {
   @slot_count += 1
 }
 
-// Where `phrase` starts, in rising order. `positions` only needs to have the phrase's own words.
-pub fn find_phrase(positions: Positions, phrase: [Text]) -> List<Size> {
+// For each word of a search, the positions of all the words that it stands for, in rising order.
+pub type Fits = Map<Pattern, List<Size>>
+
+// Where `phrase` starts, in rising order. `fits` only needs to have the phrase's own words.
+pub fn find_phrase(fits: Fits, phrase: [Pattern]) -> List<Size> {
   require not phrase.is_empty()
 
   // A phrase is found wherever its words are adjacent and in order, and nowhere else.
   claim every index: Index {
-    if is_taken_from(index, positions, phrase) {
+    if is_taken_from(index, fits, phrase) {
       is_rising(result)
         and every start: Size { result.has(start) == reads(index.slots, start, phrase) }
     }
   }
 
-  var starts = copy positions.get(phrase[0]) else []
+  var starts = copy fits.get(phrase[0]) else []
   for offset in 1..phrase.size {
     invariant every index: Index {
-      if is_taken_from(index, positions, phrase) {
+      if is_taken_from(index, fits, phrase) {
         is_rising(starts) and every start: Size {
           starts.has(start) == reads(index.slots, start, phrase[..offset])
         }
       }
     }
 
-    starts = followed_by(starts, positions.get(phrase[offset]) else [], offset)
+    starts = followed_by(starts, fits.get(phrase[offset]) else [], offset)
   }
 
   starts
 }
 
-// `positions` has what `index` has for each word of the phrase.
-pub spec fn is_taken_from(index: Index, positions: Positions, phrase: [Text]) -> Bool {
-  every word in phrase {
-    positions_of(positions, word) == positions_of(index.positions, word)
-  }
+// `fits` has what `index` has for each word of the phrase.
+pub spec fn is_taken_from(index: Index, fits: Fits, phrase: [Pattern]) -> Bool {
+  every pattern in phrase { lists_fits(fits.get(pattern) else [], index.slots, pattern) }
 }
 
-pub spec fn reads(slots: [Text?], start: Int, phrase: [Text]) -> Bool {
+// `positions` are the slots whose word `pattern` stands for: no more and no fewer.
+pub spec fn lists_fits(positions: [Size], slots: [Text?], pattern: Pattern) -> Bool {
+  is_rising(positions) and every at: Size { positions.has(at) == is_fit(slots, at, pattern) }
+}
+
+pub spec fn is_fit(slots: [Text?], at: Int, pattern: Pattern) -> Bool {
+  0 <= at < slots.size and slots[at] is some(word) and pattern.stands_for(word)
+}
+
+pub spec fn reads(slots: [Text?], start: Int, phrase: [Pattern]) -> Bool {
   0 <= start <= slots.size - phrase.size
-    and every offset in 0..phrase.size { slots[start + offset] == phrase[offset] }
+    and every offset in 0..phrase.size { is_fit(slots, start + offset, phrase[offset]) }
 }
 
 // The `starts` that have one of `positions` exactly `offset` slots later.

@@ -1,9 +1,11 @@
+import ./helpers { fits_in }
 import ./words
 
-fn find(fields: [Str], phrase: Str) -> List<Size> {
+fn find(fields: [Str], text: Str) -> List<Size> {
   var index = Index.new()
   for field in fields { index.add_field(words.split(field)) }
-  find_phrase(index.positions, words.split(phrase))
+  phrase = terms.parse(text)
+  find_phrase(fits_in(index, phrase), phrase)
 }
 
 test "a phrase's words have to be adjacent and in order" {

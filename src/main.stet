@@ -11,6 +11,7 @@ import ./ranking
 import ./script
 import ./search
 import ./store
+import ./terms
 
 // Only a publish changes a store, or any other file, apart from tidying up.
 claim never uses files except [files.read, store.publish, file_changes.remove_temps, io.sync_parent]
@@ -45,7 +46,7 @@ Command is cli.Cli { change as "edit" }
 Search is cli.Cli { limit as "-n --limit" }
 Export is cli.Cli
 
-type BadRequest = no_words(term: Text) | no_such_card(id: Text)
+data NoSuchCard { id: Text }
 data CardsLost { count: Int, out_of: Size }
 
 fn edit_store(folder: Path, input: Path?) {
@@ -63,9 +64,9 @@ fn edit_store(folder: Path, input: Path?) {
 }
 
 fn print_search(folder: Path, texts: [Text], options: Search) {
-  terms = texts.map(text => search.parse_term(text) else fail BadRequest.no_words(text))
+  wanted = texts.map(text => terms.parse(text))
   needs: ranking.Needs = if options.all { :every_term } else { :any_term }
-  results = search.run(store.open_indexed(folder), terms, needs, options.limit)
+  results = search.run(store.open_indexed(folder), wanted, needs, options.limit)
 
   for place, found in results.best {
     Console.print("{place + 1}. {found.card.id} (score {found.score.to_fixed(4)})")
@@ -77,7 +78,7 @@ fn print_search(folder: Path, texts: [Text], options: Search) {
 }
 
 fn print_card(folder: Path, id: Str) {
-  card = store.open(folder).find_card(id) else fail BadRequest.no_such_card(id)
+  card = store.open(folder).find_card(id) else fail NoSuchCard { id }
   io.with_stdout(print => print(script.card_lines(card)))
 }
 
@@ -139,7 +140,7 @@ fn check_store(folder: Path) {
 fn run(command: Command) {
   match command {
     :change(folder, file) => edit_store(folder.path(), file?.path())
-    :search(folder, terms, options) => print_search(folder.path(), terms, options)
+    :search(folder, texts, options) => print_search(folder.path(), texts, options)
     :show(folder, id) => print_card(folder.path(), id)
     :export(folder, options) if options.rescue => print_rescue(folder.path())
     :export(folder, _) => print_export(folder.path())
@@ -164,8 +165,8 @@ fn run_and_report() -> u8 {
   command = cli.read<Command>("cards", prints_help: false) catch e { return cli.report(e) }
   run(command) catch failure {
     return match failure {
-      BadRequest(:no_words(term)) => report(2, "the term '{term}' has no words in it")
-      BadRequest(:no_such_card(id)) => report(1, "there's no card {id}")
+      terms.BadTerm(e) => report(2, "the term '{e.text}' {e.problem.message}")
+      NoSuchCard(e) => report(1, "there's no card {e.id}")
       script.Mistake(e) => report(1, "line {e.line_number}: {e.problem.message}")
       store.Refused(e) => report(1, "line {e.line_number}: {describe(e.refusal)}")
       store.NothingPublished(_) => report(1, "nothing has been published in that store")

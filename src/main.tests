@@ -214,7 +214,7 @@ const second_changes = card("add", "fog", "Fog at sea level.")
   + "delete ice\npublish\n"
 
 // Between them, these print every card, the statistics and a ranking.
-const reads: List<Text> = ["status s", "check s", "export s", "search s sea-level ice fog flat"]
+const reads: List<Text> = ["status s", "check s", "export s", "search s sea-level ice fog flat r*"]
 
 test "whatever fails during a publish, the store has the old generation or the new" with scenarios {
   with_store(() => check_all_or_nothing("edit s", input: second_changes, reads: reads))
@@ -459,5 +459,30 @@ test "a phrase doesn't skip a Roman numeral or a fraction" with scenarios {
 test "a word is found whether its letter is one character or is typed out" with scenarios {
   with_passages([("a", "la coŀlecció"), ("b", "la col·lecció")], () => {
     expect found(each("col·lecció", "coŀlecció", `"la col leccio"`)) == ["a", "b"]
+  })
+}
+
+test "a star stands for every word that begins that way, and for no other" with scenarios {
+  with_passages([("a", "war"), ("b", "warm wars"), ("c", "wa postwar was"), ("d", "wom*n")], () => {
+    expect found("war*") == ["b", "a"]
+    expect found("war") == ["a"]
+    expect found(each("wom-n", "wom*-n*")) == ["d"]  // In a card, a star is punctuation.
+    expect found("2020*-about* a*-n*").is_empty()    // It doesn't stand for the gap between fields.
+  })
+}
+
+test "however many words fit a star, none is dropped" with scenarios {
+  numbered = List.filled_by(700, n => ("c{n}", "v{n} w{n} x{n}"))
+  with_passages(numbered.map(card => (card.0[..], card.1[..])), () => {
+    expect found(each("w*", "v*-w*-x*") + " -n 999").size == 700
+    expect found("w1* -n 999").size == 111
+  })
+}
+
+test "a star that doesn't end a word is refused" with scenarios {
+  term = each("*ism", "wom*n", "war *", "*")
+  with_store(() => {
+    expect run_command("search s war \"{term}\"")
+      == failed(2, "the term '{term}' has a * that isn't at the end of a word")
   })
 }

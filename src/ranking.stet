@@ -3,6 +3,7 @@ part proofs/ranking
 
 import ./cards { Card }
 import ./corpus { Corpus, Matches, Spans, length, times_in }
+import ./terms { Term }
 
 const saturation = 1.2      // BM25's k1: the higher it is, the more each repeated match adds.
 const length_effect = 0.75  // BM25's b: how much less a match counts in a long card, from 0 to 1.
@@ -11,19 +12,19 @@ pub type Needs = any_term | every_term
 pub data Hit { card: Size, score: F64 }
 
 // Whether a search for `phrases` should find the card.
-pub spec fn is_match(card: Card, phrases: [List<Text>], needs: Needs) -> Bool {
+pub spec fn is_match(card: Card, phrases: [Term], needs: Needs) -> Bool {
   phrases.any(phrase => times_in(card, phrase) > 0)
     and (needs is :any_term or phrases.all(phrase => times_in(card, phrase) > 0))
 }
 
 // The score of `card` among `cards`, worked out from their text alone.
-pub spec fn bm25(card: Card, cards: [Card], phrases: [List<Text>]) -> F64 {
+pub spec fn bm25(card: Card, cards: [Card], phrases: [Term]) -> F64 {
   phrase = phrases.last() else return 0.0
   earlier = bm25(card, cards, phrases[..phrases.size - 1])
   if times_in(card, phrase) > 0 { earlier + bm25_term(card, cards, phrase) } else { earlier }
 }
 
-spec fn bm25_term(card: Card, cards: [Card], phrase: [Text]) -> F64 {
+spec fn bm25_term(card: Card, cards: [Card], phrase: Term) -> F64 {
   having = cards.count(each => times_in(each, phrase) > 0)
   idf = (1.0 + (real(cards.size - having) + 0.5) / (real(having) + 0.5)).ln()
   average = real(cards.sum(each => length(each))) / real(cards.size)
@@ -39,12 +40,7 @@ spec fn real(count: Int) -> F64 {
 }
 
 // `hits` has just the cards that match, each with its score.
-pub spec fn has_every_match(
-  hits: [Hit],
-  cards: [Card],
-  phrases: [List<Text>],
-  needs: Needs,
-) -> Bool {
+pub spec fn has_every_match(hits: [Hit], cards: [Card], phrases: [Term], needs: Needs) -> Bool {
   every hit in hits {
     hit.card < cards.size and identical(hit.score, bm25(cards[hit.card], cards, phrases))
   }
@@ -64,7 +60,7 @@ pub spec fn is_best_first(hits: [Hit]) -> Bool {
   }
 }
 
-pub spec fn are_matches(terms: [List<Matches>], cards: [Card], phrases: [List<Text>]) -> Bool {
+pub spec fn are_matches(terms: [List<Matches>], cards: [Card], phrases: [Term]) -> Bool {
   terms.size == phrases.size
     and every at in 0..terms.size { corpus.lists_matches(terms[at], cards, phrases[at]) }
 }
@@ -74,7 +70,7 @@ data Tally { score: F64 = 0.0, terms_found: Int = 0 }
 // `terms` has each term's matches.
 pub fn rank(spans: Spans, terms: [List<Matches>], needs: Needs) -> List<Hit> {
   claim is_best_first(result)
-  claim every built: Corpus, phrases: List<List<Text>> {
+  claim every built: Corpus, phrases: List<Term> {
     if spans == built.spans and are_matches(terms, built.cards, phrases) {
       has_every_match(result, built.cards, phrases, needs)
     }
@@ -82,7 +78,7 @@ pub fn rank(spans: Spans, terms: [List<Matches>], needs: Needs) -> List<Hit> {
 
   var tallies = Map<Size, Tally>()
   for done, term in terms {
-    invariant every built: Corpus, phrases: List<List<Text>> {
+    invariant every built: Corpus, phrases: List<Term> {
       if spans == built.spans and are_matches(terms, built.cards, phrases) {
         is_tallied(tallies, built.cards, phrases[..done])
       }
@@ -95,7 +91,7 @@ pub fn rank(spans: Spans, terms: [List<Matches>], needs: Needs) -> List<Hit> {
 }
 
 fn add_term(edit tallies: Map<Size, Tally>, spans: Spans, term: [Matches]) {
-  claim every built: Corpus, phrase: List<Text> {
+  claim every built: Corpus, phrase: Term {
     if spans == built.spans and corpus.lists_matches(term, built.cards, phrase) {
       is_added(tallies, old tallies, term, built.cards, phrase)
     }
@@ -105,7 +101,7 @@ fn add_term(edit tallies: Map<Size, Tally>, spans: Spans, term: [Matches]) {
   average_length = F64(spans.word_count()) / F64(spans.card_count())
   weight = rarity(term.size, spans.card_count())
   for done, matches in term {
-    invariant every built: Corpus, phrase: List<Text> {
+    invariant every built: Corpus, phrase: Term {
       if spans == built.spans and corpus.lists_matches(term, built.cards, phrase) {
         is_added(tallies, before, term[..done], built.cards, phrase)
       }

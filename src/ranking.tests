@@ -1,9 +1,10 @@
-import ./words
+import ./helpers { fits_in }
 
-fn search(passages: [Str], terms: [Str], needs: Needs = :any_term) -> List<Hit> {
+fn search(passages: [Str], texts: [Str], needs: Needs = :any_term) -> List<Hit> {
   built =
     corpus.build(passages.map(passage => Card { id: "x", summary: "", citation: "", passage }))
-  matches = terms.map(term => built.spans.find(built.index.positions, words.split(term)))
+  wanted = texts.map(text => terms.parse(text))
+  matches = wanted.map(term => built.spans.find(fits_in(built.index, term), term))
   rank(built.spans, matches, needs)
 }
 

@@ -5,13 +5,7 @@ import ./cards { Card }
 import ./corpus { Matches }
 import ./generation { Encoding, Generation }
 import ./ranking { Hit, Needs, is_match }
-import ./words
-
-// The words of a phrase, or a single word.
-pub type Term = List<Text> where not it.is_empty()
-
-// Returns none if `text` has no words.
-pub fn parse_term(text: Str) -> Term? { Term.of(words.split(text)) }
+import ./terms { Term }
 
 pub data Found { card: Card, score: F64 }
 

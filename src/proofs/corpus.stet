@@ -14,7 +14,7 @@ proof fn spans_add_up(corpus: Corpus, count: Int) {
 proof fn ends_rise(spans: Spans) { claim index.is_rising(spans.ends) }
 
 // Counting the index's matches in each span gives what reading each card would.
-proof fn groups_are_matches(corpus: Corpus, phrase: [Text], starts: [Size], matches: [Matches]) {
+proof fn groups_are_matches(corpus: Corpus, phrase: [Pattern], starts: [Size], matches: [Matches]) {
   require phrase.size > 0, index.is_rising(starts), groups(matches, starts, corpus.spans.ends)
   require every start: Size {
     starts.has(start) == index.reads(corpus.index.slots, start, phrase)
@@ -34,11 +34,11 @@ proof fn groups_are_matches(corpus: Corpus, phrase: [Text], starts: [Size], matc
   count_cards(matches, corpus.cards, phrase)
 }
 
-spec fn times_between(slots: [Text?], phrase: [Text], from: Int, to: Int) -> Int {
+spec fn times_between(slots: [Text?], phrase: [Pattern], from: Int, to: Int) -> Int {
   range_list(from, to).count(start => index.reads(slots, start, phrase))
 }
 
-proof fn count_starts(starts: [Size], slots: [Text?], phrase: [Text], from: Int, to: Int) {
+proof fn count_starts(starts: [Size], slots: [Text?], phrase: [Pattern], from: Int, to: Int) {
   require 0 <= from <= to <= Size.largest(), index.is_rising(starts)
   require every start: Size { starts.has(start) == index.reads(slots, start, phrase) }
   decreases to - from
@@ -48,7 +48,7 @@ proof fn count_starts(starts: [Size], slots: [Text?], phrase: [Text], from: Int,
   if from < to { count_starts(starts, slots, phrase, from, to - 1) }
 }
 
-proof fn card_matches(slots: [Text?], from: Int, to: Int, card: Card, phrase: [Text]) {
+proof fn card_matches(slots: [Text?], from: Int, to: Int, card: Card, phrase: [Pattern]) {
   require phrase.size > 0, 0 <= from <= to <= slots.size, slots[from..to] == card_slots(card)
 
   claim times_between(slots, phrase, from, to) == times_in(card, phrase)
@@ -61,7 +61,7 @@ proof fn card_matches(slots: [Text?], from: Int, to: Int, card: Card, phrase: [T
 }
 
 // The empty slot after a field stops a match that starts in it from going any further.
-proof fn field_matches(slots: [Text?], from: Int, field: [Text], phrase: [Text]) {
+proof fn field_matches(slots: [Text?], from: Int, field: [Text], phrase: [Pattern]) {
   require phrase.size > 0, 0 <= from, from + field.size < slots.size
   require slots[from..from + field.size + 1] == field_slots(field)
 
@@ -72,7 +72,7 @@ proof fn field_matches(slots: [Text?], from: Int, field: [Text], phrase: [Text])
   }
 }
 
-proof fn count_cards(matches: [Matches], cards: [Card], phrase: [Text]) {
+proof fn count_cards(matches: [Matches], cards: [Card], phrase: [Pattern]) {
   require is_by_card(matches), every each in matches { each.card < cards.size }
   require every number, card in cards { has_card(matches, number) == (times_in(card, phrase) > 0) }
   decreases cards.size

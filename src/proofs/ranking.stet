@@ -2,7 +2,7 @@
 part of ranking
 
 // Each card that has any of `phrases` has a tally for them, and no other card has one.
-spec fn is_tallied(tallies: Map<Size, Tally>, cards: [Card], phrases: [List<Text>]) -> Bool {
+spec fn is_tallied(tallies: Map<Size, Tally>, cards: [Card], phrases: [Term]) -> Bool {
   every number: Size {
     match tallies.get(number) {
       some(tally) => number < cards.size
@@ -15,7 +15,7 @@ spec fn is_tallied(tallies: Map<Size, Tally>, cards: [Card], phrases: [List<Text
   }
 }
 
-spec fn terms_in(card: Card, phrases: [List<Text>]) -> Int {
+spec fn terms_in(card: Card, phrases: [Term]) -> Int {
   phrases.count(phrase => times_in(card, phrase) > 0)
 }
 
@@ -25,7 +25,7 @@ spec fn is_added(
   before: Map<Size, Tally>,
   term: [Matches],
   cards: [Card],
-  phrase: [Text],
+  phrase: Term,
 ) -> Bool {
   every number: Size {
     if corpus.has_card(term, number) {
