@@ -15,12 +15,17 @@ pub data Spans { ends: List<Size> }
     ends[card] >= (if card == 0 { 0 } else { ends[card - 1] }) + empty_slots_per_card
   }
 
+// The slots where a card's second and third fields start.
+pub data Breaks { citation: Size, passage: Size }
+
 pub type Corpus {
   pub readonly index: Index,
   pub readonly spans: Spans,
+  pub readonly breaks: List<Breaks>,
   pub readonly cards: ProofOnly<List<Card>>,
 }
   claim lays_out(@cards, @index.slots, @spans.ends)
+  claim are_breaks(@breaks, @cards, @spans.ends)
 
 // Each card's span has all the words of its three fields, and there's nothing outside the spans.
 spec fn lays_out(cards: [Card], slots: [Text?], ends: [Size]) -> Bool {
@@ -30,6 +35,13 @@ spec fn lays_out(cards: [Card], slots: [Text?], ends: [Size]) -> Bool {
       start_of(ends, number) <= ends[number] <= slots.size
         and slots[start_of(ends, number)..ends[number]] == card_slots(card)
     }
+}
+
+spec fn are_breaks(breaks: [Breaks], cards: [Card], ends: [Size]) -> Bool {
+  breaks.size == cards.size and every number, card in cards {
+    breaks[number].citation == start_of(ends, number) + words.of(card.summary).size + 1
+      and breaks[number].passage == breaks[number].citation + words.of(card.citation).size + 1
+  }
 }
 
 spec fn start_of(ends: [Size], number: Int) -> Int { ends.get(number - 1) else 0 }
@@ -51,17 +63,20 @@ pub spec fn length(card: Card) -> Int {
 pub fn build(cards: [Card]) -> Corpus {
   claim result.cards == cards
 
-  var index = Index.new(), ends = List<Size>()
+  var index = Index.new(), ends = List<Size>(), breaks = List<Breaks>()
   for done, card in cards {
     invariant lays_out(cards[..done], index.slots, ends)
+    invariant are_breaks(breaks, cards[..done], ends)
 
     index.add_field(words.split(card.summary))
+    citation = index.slot_count
     index.add_field(words.split(card.citation))
+    breaks.push(Breaks { citation, passage: index.slot_count })
     index.add_field(words.split(card.passage))
     ends.push(index.slot_count)
   }
 
-  Corpus { index, spans: Spans { ends }, cards: proof_only(cards) }
+  Corpus { index, spans: Spans { ends }, breaks, cards: proof_only(cards) }
 }
 
 pub fn Spans.card_count(self) -> Size {

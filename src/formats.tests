@@ -13,6 +13,7 @@ import ./words
 
 const format_1: [u8] = embed "golden/format-1"
 const format_2: [u8] = embed "golden/format-2"
+const format_3: [u8] = embed "golden/format-3"
 
 // There are enough cards and words to fill several pages of both directories.
 const card_count = 300
@@ -40,11 +41,12 @@ fn with_store(contents: [u8], scene: fn()) {
   })
 }
 
-// The store s has the golden cards, as they were saved in format 2, or as a publish has brought
-// them up to date from format 1.
+// The store s has the golden cards, as they were saved in format 3, or as a publish has brought
+// them up to date from an earlier format.
 fn with_searchable_store(scene: fn(Int)) {
-  is_upgraded = each(false, true)
-  with_store(if is_upgraded { format_1 } else { format_2 }, () => {
+  contents = each(format_1, format_2, format_3)
+  is_upgraded = contents != format_3
+  with_store(contents, () => {
     if is_upgraded {
       expect run_command("edit s", input: "publish").exit_code == 0
     }
@@ -59,7 +61,7 @@ fn expect_only_match(term: Str, id: Str) {
 }
 
 test "an old store's cards are shown and exported, and that doesn't rewrite it" with scenarios {
-  contents = each(format_1, format_2)
+  contents = each(format_1, format_2, format_3)
   with_store(contents, () => {
     for number in 0..card_count {
       expect run_command("show s {id_of(number)}") == CommandResult { stdout: golden_card(number) }
@@ -107,9 +109,9 @@ test "an old store has the statistics and the scores that it always had" with sc
 }
 
 test "this build writes the same file, and can change an old one" with scenarios {
-  with_store(each(format_1, format_2), () => {
+  with_store(each(format_1, format_2, format_3), () => {
     expect run_command("edit t", input: "publish\n{golden_cards()}publish").exit_code == 0
-    expect read_file_bytes("t/generation") == format_2
+    expect read_file_bytes("t/generation") == format_3
 
     for store in ["s", "t"] {
       expect run_command("edit {store}", input: "delete c000\npublish").stdout
@@ -132,8 +134,10 @@ const damaged = CommandResult {
   stderr: "cards: the generation file is damaged, or is in another format\n",
 }
 
-test "format 1's index answers nothing, and only a publish rewrites the store" with scenarios {
-  with_store(format_1, () => {
+test "an earlier format's index answers nothing, and only a publish rewrites the store"
+    with scenarios {
+  contents = each(format_1, format_2)
+  with_store(contents, () => {
     for input in ["", "delete c000\n", "delete fog\npublish\n"] {
       expect run_command("edit s", input: input).exit_code == Int(not input.is_empty())
     }
@@ -142,18 +146,21 @@ test "format 1's index answers nothing, and only a publish rewrites the store" w
       expect run_command(command) == outdated
     }
 
-    expect read_file_bytes("s/generation") == format_1
+    expect read_file_bytes("s/generation") == contents
   })
 }
 
 test "whatever fails during an upgrade, the store is the old one or the new" with scenarios {
   set_time_limit(120s)
   reads: List<Text> = ["status s", "check s", "export s", "search s sea-level"]
-  with_store(format_1, () => check_all_or_nothing("edit s", input: "publish", reads: reads))
+  with_store(
+    each(format_1, format_2),
+    () => check_all_or_nothing("edit s", input: "publish", reads: reads),
+  )
 }
 
 test "two coaches can upgrade a store at once" with scenarios {
-  with_store(format_1, () => {
+  with_store(each(format_1, format_2), () => {
     check_concurrent(
       "edit s",
       "edit s",
@@ -165,7 +172,12 @@ test "two coaches can upgrade a store at once" with scenarios {
 }
 
 test "a store with another format's mark is refused, and left as it is" with scenarios {
-  mark = each("evidence cards 0\n", "evidence cards v3\n", "evidence cards 10\n")
+  mark = each(
+    "evidence cards 0\n",
+    "evidence cards v3\n",
+    "evidence cards 10\n",
+    "evidence cards, format 4\n",
+  )
   other = format_1.replace("evidence cards 1\n", mark)
   with_store(other, () => {
     command = each("search s only100", "export s", "export s --rescue", "edit s")
@@ -175,7 +187,8 @@ test "a store with another format's mark is refused, and left as it is" with sce
 }
 
 test "no damaged byte makes one format's mark into another's" with scenarios {
-  (intact, other) = each((format_1, format_2), (format_2, format_1))
+  intact = each(format_1, format_2, format_3)
+  other = each(format_1, format_2, format_3)
   with_store(intact, () => {
     for at in 0..=intact.find_or_end('\n') {
       if intact[at] == other[at] { continue }
@@ -201,7 +214,7 @@ fn checksum_of_words(includes: fn(Char) -> Bool) -> u32 {
   checksum
 }
 
-test "every character is split and folded as it was for format 2" {
+test "every character is split and folded as it was for formats 2 and 3" {
   expect checksum_of_words(_ => true) == 816_245_938
 }
 

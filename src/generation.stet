@@ -1,28 +1,41 @@
 // A generation is one file that holds every card and their whole index, and never changes.
 //
 // It has a block for each card, and one for each word's positions. Two directories lead to those,
-// so a search reads only the words that it asks for and the cards that it shows.
+// so a search reads only the words that it asks for and the cards that it shows. One more block
+// says where each card's fields start, and only a search of one part reads that.
 part rescue
 
 import bytes { Bytes }
 import io
 import ./blocks { Damaged }
 import ./cards { Card, Collection }
-import ./corpus { Corpus, Spans }
+import ./corpus { Breaks, Corpus, Spans }
 import ./directory { Directory, Entry }
 import ./index
 import ./terms { Pattern }
 
-// No checksum covers a mark, so they differ in several bytes, and one damaged byte can't turn
-// either into the other. Format 1 has the same layout, but its index has other words.
-const format_mark = "evidence cards v2\n"
+// No checksum covers a mark, so they differ in several bytes, and one damaged byte can't turn one
+// into another. The earlier formats keep their cards as this one does. Format 1's index has other
+// words, and neither it nor format 2 has the cards' breaks.
+const format_mark = "evidence cards, format 3\n"
+const format_2_mark = "evidence cards v2\n"
 const format_1_mark = "evidence cards 1\n"
 
 // The first generation is 1.
 pub type Number = Int where it >= 1
 
-data Root { number: Number, cards: Directory, words: Directory, spans: Spans }
+data Root {
+  number: Number,
+  cards: Directory,
+  words: Directory,
+  spans: Spans,
+  breaks: blocks.Location? = none,  // Only the earlier formats have none.
+}
+
 Root is Bytes { is_saved = true }
+
+data CardBreaks { breaks: List<Breaks> }
+CardBreaks is Bytes { is_saved = true }
 
 data WordPositions { positions: List<Size> }
   where every at in 1..positions.size { positions[at - 1] < positions[at] }
@@ -52,6 +65,10 @@ pub spec fn Encoding.has_its_cards(self) -> Bool {
 pub spec fn Encoding.is_whole(self) -> Bool {
   @has_its_cards()
     and @root.spans == @corpus.spans
+    and @root.breaks is some(location)
+    and any saved: CardBreaks {
+      blocks.has_block(@contents, location, saved) and saved.breaks == @corpus.breaks
+    }
     and @root.words.lists(@word_entries, @contents)
     and has_positions(@contents, @word_entries, @corpus.index.positions)
     and every word, _ in @corpus.index.positions { @word_entries.any(entry => entry.key == word) }
@@ -91,10 +108,11 @@ pub fn encode(number: Number, sorted_cards: [Card]) -> List<u8> {
   built = corpus.build(sorted_cards)
   spec whole = built
   word_entries = put_positions(edit writer, built.index.positions)
+  breaks = writer.put(CardBreaks { breaks: built.breaks })
 
   cards = directory.write(edit writer, card_entries)
   words = directory.write(edit writer, word_entries)
-  root = Root { number, cards, words, spans: built.spans }
+  root = Root { number, cards, words, spans: built.spans, breaks }
   contents = writer.finish(root)
 
   spec encoding = Encoding { contents, corpus: whole, root, card_entries, word_entries }
@@ -136,7 +154,7 @@ fn put_positions(edit writer: blocks.Writer, positions: index.Positions) -> List
 pub type Generation {
   reader: blocks.Reader,
   root: Root,
-  pub readonly is_outdated: Bool,  // It's in format 1, so only its cards can be used.
+  pub readonly is_outdated: Bool,  // It's in an earlier format, so only its cards can be used.
 }
 
 // This generation was opened from the encoding's file, and every read so far has agreed with it.
@@ -162,14 +180,19 @@ pub fn Generation.open(take file: io.File) -> Generation {
   // A file with any other mark is refused.
   claim every contents: List<u8> {
     if succeeds and io.holds((old file).name, contents) {
-      contents.starts_with(if result.is_outdated { format_1_mark } else { format_mark })
+      if result.is_outdated {
+        contents.starts_with(format_1_mark) or contents.starts_with(format_2_mark)
+      } else {
+        contents.starts_with(format_mark)
+      }
     }
   }
 
-  is_outdated = file.read_exact(0, format_1_mark.size) == format_1_mark.bytes
-  reader = blocks.Reader.open(file, if is_outdated { format_1_mark } else { format_mark })
+  earlier_mark =
+    [format_1_mark, format_2_mark].first_where(mark => file.read_exact(0, mark.size) == mark.bytes)
+  reader = blocks.Reader.open(file, earlier_mark else format_mark)
   root = reader.get<Root>(reader.root)
-  Generation { reader, root, is_outdated }
+  Generation { reader, root, is_outdated: earlier_mark is not none }
 }
 
 pub fn Generation.number(self) -> Number { @root.number }
@@ -178,6 +201,18 @@ pub fn Generation.spans(self) -> read Spans {
   proved require not @is_outdated
 
   @root.spans
+}
+
+pub fn Generation.breaks(self) -> List<Breaks> {
+  proved require not @is_outdated
+
+  claim every encoding: Encoding {
+    if succeeds and @is_from(encoding) { result == encoding.corpus.breaks }
+  }
+
+  saved = @reader.get<CardBreaks>(@root.breaks else fail Damaged {})
+  if saved.breaks.size != @root.spans.card_count() { fail Damaged {} }
+  take saved.breaks
 }
 
 pub fn Generation.find_card(self, id: Str) -> Card? {

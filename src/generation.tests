@@ -23,6 +23,8 @@ test "cards and positions read back" {
   expect opened.number() == 7
   expect opened.find_card("b") == sample[1] and opened.find_card("c") is none
   expect opened.card_numbered(0) == sample[0]
+  expect opened.breaks()
+    == [Breaks { citation: 3, passage: 6 }, Breaks { citation: 12, passage: 15 }]
   expect positions_by_word(opened, ["ice", "ng", "sun", "ice"])
     == Map.of_pairs<Text, List<Size>>([("ice", [0, 7]), ("ng", [3, 12]), ("sun", [])])
 }
@@ -42,13 +44,14 @@ test "any cards, and their whole index, read back" (cards: List<Card>) {
   built = corpus.build(collection.sorted_cards())
   opened = open_bytes(encode(1, collection.sorted_cards()))
   expect opened.collection().by_id == collection.by_id
-  expect opened.spans() == built.spans
+  expect opened.spans() == built.spans and opened.breaks() == built.breaks
   expect positions_by_word(opened, built.index.positions.keys()) == built.index.positions
 }
 
 fn read_everything(contents: [u8]) {
   opened = open_bytes(contents)
   _ = opened.collection()
+  _ = opened.breaks()
   _ = positions_by_word(opened, corpus.build(sample).index.positions.keys())
 }
 

@@ -1,10 +1,11 @@
-// Damages stores in both formats, and runs `export --rescue` on them through the real main.
+// Damages stores in every format, and runs `export --rescue` on them through the real main.
 import server/scenarios { CommandResult, read_file_bytes, run_command, write_file }
 import ./main as program
 
 // Each has the cards c000 to c299, which are listed on three pages.
 const format_1: [u8] = embed "golden/format-1"
 const format_2: [u8] = embed "golden/format-2"
+const format_3: [u8] = embed "golden/format-3"
 const small_format_1: [u8] = embed "golden/format-1-names"
 
 const unreachable = CommandResult {
@@ -63,7 +64,7 @@ fn damage_page(edit contents: List<u8>, id: Str) {
 
 test "a damaged card stops an export and a publish, and costs a rescue just that card"
     with scenarios {
-  var contents = copy each(format_1, format_2)
+  var contents = copy each(format_1, format_2, format_3)
   id = each("c000", "c127", "c128", "c299")
   on_empty_machine(() => {
     cards = exported(contents)
@@ -78,7 +79,7 @@ test "a damaged card stops an export and a publish, and costs a rescue just that
 }
 
 test "a damaged page of the list costs just the cards on it" with scenarios {
-  var contents = copy each(format_1, format_2)
+  var contents = copy each(format_1, format_2, format_3)
   (from, to) = each((0, 128), (128, 256), (256, 300))
   on_empty_machine(() => {
     cards = exported(contents)
@@ -89,7 +90,7 @@ test "a damaged page of the list costs just the cards on it" with scenarios {
 }
 
 test "a rescue goes on past any number of losses, and names them all" with scenarios {
-  var contents = copy each(format_1, format_2)
+  var contents = copy each(format_1, format_2, format_3)
   on_empty_machine(() => {
     cards = exported(contents)
     ids = cards.keys()

@@ -22,7 +22,7 @@ pub data Published { number: generation.Number, card_count: Size }
 fn generation_path(folder: Path) -> Path { "{folder}/generation" }
 
 // Every read of the store's file so far has agreed with a file that has the encoding's cards, in
-// either format.
+// any format.
 spec fn has_held(folder: Path, encoding: Encoding) -> Bool {
   encoding.has_its_cards() and io.holds(generation_path(folder).display(), encoding.contents)
 }
