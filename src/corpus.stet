@@ -3,7 +3,7 @@ part proofs/corpus
 
 import ./cards { Card }
 import ./index { Index }
-import ./terms { Pattern }
+import ./terms { Pattern, Scope, Term }
 import ./words
 
 // Each field ends with an empty slot.
@@ -110,13 +110,20 @@ pub fn Spans.words_in(self, card: Size) -> Int {
 
 pub data Matches { card: Size, count: Int }
 
-// How often the words of `phrase` are adjacent and in order within one of the card's fields.
-pub spec fn times_in(card: Card, phrase: [Pattern]) -> Int {
+// How often the term's words are adjacent and in order within one of the card's fields, counting
+// only the fields that the term is for.
+pub spec fn times_in(card: Card, term: Term) -> Int {
   opaque
 
-  times_in_field(words.of(card.summary), phrase)
-    + times_in_field(words.of(card.citation), phrase)
-    + times_in_field(words.of(card.passage), phrase)
+  summary = times_in_field(words.of(card.summary), term.phrase)
+  citation = times_in_field(words.of(card.citation), term.phrase)
+  passage = times_in_field(words.of(card.passage), term.phrase)
+  match term.scope {
+    :whole_card => summary + citation + passage
+    :summary => summary
+    :citation => citation
+    :passage => passage
+  }
 }
 
 spec fn times_in_field(field: [Text], phrase: [Pattern]) -> Int {
@@ -128,14 +135,14 @@ spec fn is_at(field: [Text], start: Int, phrase: [Pattern]) -> Bool {
     and every offset in 0..phrase.size { phrase[offset].stands_for(field[start + offset]) }
 }
 
-// `matches` has each card that has the phrase, once, with how often it does, and no other card.
-pub spec fn lists_matches(matches: [Matches], cards: [Card], phrase: [Pattern]) -> Bool {
+// `matches` has each card that has the term, once, with how often it does, and no other card.
+pub spec fn lists_matches(matches: [Matches], cards: [Card], term: Term) -> Bool {
   is_by_card(matches)
-    and matches.size == cards.count(card => times_in(card, phrase) > 0)
+    and matches.size == cards.count(card => times_in(card, term) > 0)
     and every each in matches {
-      each.card < cards.size and each.count == times_in(cards[each.card], phrase)
+      each.card < cards.size and each.count == times_in(cards[each.card], term)
     }
-    and every number, card in cards { has_card(matches, number) == (times_in(card, phrase) > 0) }
+    and every number, card in cards { has_card(matches, number) == (times_in(card, term) > 0) }
 }
 
 pub spec fn is_by_card(matches: [Matches]) -> Bool {
@@ -148,53 +155,88 @@ pub spec fn has_card(matches: [Matches], card: Int) -> Bool {
   any each in matches { each.card == card }
 }
 
-// The cards that have `phrase`. `fits` only needs to have the phrase's own words.
-pub fn Spans.find(self, fits: index.Fits, phrase: [Pattern]) -> List<Matches> {
-  require not phrase.is_empty()
-
+// The cards that have `term`. `fits` only needs to have the term's own words, and `breaks` is only
+// needed for a term that's for one part.
+pub fn Spans.find(self, fits: index.Fits, breaks: [Breaks], term: Term) -> List<Matches> {
   claim every corpus: Corpus {
-    if self == corpus.spans and index.is_taken_from(corpus.index, fits, phrase) {
-      lists_matches(result, corpus.cards, phrase)
-    }
+    if is_taken_from(corpus, self, fits, breaks, term) { lists_matches(result, corpus.cards, term) }
   }
 
-  starts = index.find_phrase(fits, phrase)
-  matches = @count_by_card(starts)
+  starts = index.find_phrase(fits, term.phrase)
+  matches = @count_by_card(starts, breaks, term.scope)
   prove every corpus: Corpus {
-    if self == corpus.spans and index.is_taken_from(corpus.index, fits, phrase) {
-      lists_matches(matches, corpus.cards, phrase)
+    if is_taken_from(corpus, self, fits, breaks, term) {
+      lists_matches(matches, corpus.cards, term)
     }
   } by {
-    groups_are_matches(corpus, phrase, starts, matches)
+    groups_are_matches(corpus, breaks, term, starts, matches)
   }
 
   matches
 }
 
-spec fn count_in(positions: [Size], ends: [Size], card: Int) -> Int {
-  positions.count(position => start_of(ends, card) <= position < (ends.get(card) else 0))
+spec fn is_taken_from(
+  corpus: Corpus,
+  spans: Spans,
+  fits: index.Fits,
+  breaks: [Breaks],
+  term: Term,
+) -> Bool {
+  spans == corpus.spans
+    and index.is_taken_from(corpus.index, fits, term.phrase)
+    and (term.scope is :whole_card or breaks == corpus.breaks)
 }
 
-// `matches` says how many of `positions` are in each card's span, and leaves out a span with none.
-spec fn groups(matches: [Matches], positions: [Size], ends: [Size]) -> Bool {
+// The field that has `position`, which is in this card.
+fn Breaks.part_at(self, position: Size) -> Scope {
+  if position < @citation { :summary } else if position < @passage { :citation } else { :passage }
+}
+
+spec fn is_in_scope(position: Size, card: Int, breaks: [Breaks], scope: Scope) -> Bool {
+  scope is :whole_card or (breaks.get(card) is some(its) and its.part_at(position) == scope)
+}
+
+spec fn count_in(
+  positions: [Size],
+  ends: [Size],
+  card: Int,
+  breaks: [Breaks],
+  scope: Scope,
+) -> Int {
+  positions.count(position => {
+    start_of(ends, card) <= position < (ends.get(card) else 0)
+      and is_in_scope(position, card, breaks, scope)
+  })
+}
+
+// `matches` says how many of `positions` are in scope in each card, and leaves out a card with
+// none.
+spec fn groups(
+  matches: [Matches],
+  positions: [Size],
+  ends: [Size],
+  breaks: [Breaks],
+  scope: Scope,
+) -> Bool {
   is_by_card(matches)
     and every each in matches {
-      each.card < ends.size and each.count == count_in(positions, ends, each.card) > 0
+      each.card < ends.size
+        and each.count == count_in(positions, ends, each.card, breaks, scope) > 0
     }
     and every card in 0..ends.size {
-      has_card(matches, card) or count_in(positions, ends, card) == 0
+      has_card(matches, card) or count_in(positions, ends, card, breaks, scope) == 0
     }
 }
 
-// Groups rising positions by the card that they're in.
-fn Spans.count_by_card(self, positions: [Size]) -> List<Matches> {
-  claim if index.is_rising(positions) { groups(result, positions, @ends) }
+// Groups rising positions by the card that they're in, and leaves out those in other parts.
+fn Spans.count_by_card(self, positions: [Size], breaks: [Breaks], scope: Scope) -> List<Matches> {
+  claim if index.is_rising(positions) { groups(result, positions, @ends, breaks, scope) }
 
   proof ends_rise(self)
   var matches = List<Matches>(), card = 0
   for done, position in positions {
     invariant if index.is_rising(positions) {
-      groups(matches, positions[..done], @ends)
+      groups(matches, positions[..done], @ends, breaks, scope)
         and every later in done..positions.size { start_of(@ends, card) <= positions[later] }
     }
 
@@ -203,6 +245,8 @@ fn Spans.count_by_card(self, positions: [Size]) -> List<Matches> {
 
       card += 1
     }
+
+    if scope is not :whole_card and breaks[card].part_at(position) != scope { continue }
 
     if edit matches.last() is some(last) and last.card == card {
       last.count += 1

@@ -13,9 +13,18 @@ test "words are counted for each card, in all three of its fields" {
   expect build([]).spans.word_count() == 0
 }
 
-test "matches are counted for the card that they're in" {
+fn find(text: Str) -> List<Matches> {
   corpus = build(sample)
-  ice = terms.parse("ice")
-  expect corpus.spans.find(fits_in(corpus.index, ice), ice)
-    == [Matches { card: 0, count: 3 }, Matches { card: 2, count: 1 }]
+  term = terms.parse(text)
+  corpus.spans.find(fits_in(corpus.index, term.phrase), corpus.breaks, term)
+}
+
+test "matches are counted for the card that they're in" {
+  expect find("ice") == [Matches { card: 0, count: 3 }, Matches { card: 2, count: 1 }]
+}
+
+test "a term for one part counts only the matches there" {
+  expect find("summary:ice") == [Matches { card: 0, count: 1 }, Matches { card: 2, count: 1 }]
+  expect find(each("citation:ice", "passage:ice")) == [Matches { card: 0, count: 1 }]
+  expect find(each("summary:ng", "passage:2020", "citation:seas", "summary:melts ice")).is_empty()
 }

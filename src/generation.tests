@@ -31,7 +31,7 @@ test "cards and positions read back" {
 
 test "a star has the positions of every word that it stands for, in order" {
   opened = open_bytes(encode(1, sample))
-  expect opened.positions_of(terms.parse("202* 2020* 202 20200* n*")).values()
+  expect opened.positions_of(terms.parse("202* 2020* 202 20200* n*").phrase).values()
     == [[4, 13], [4], [], [], [3, 12]]
 }
 

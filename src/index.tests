@@ -4,7 +4,7 @@ import ./words
 fn find(fields: [Str], text: Str) -> List<Size> {
   var index = Index.new()
   for field in fields { index.add_field(words.split(field)) }
-  phrase = terms.parse(text)
+  phrase = terms.parse(text).phrase
   find_phrase(fits_in(index, phrase), phrase)
 }
 

@@ -214,7 +214,12 @@ const second_changes = card("add", "fog", "Fog at sea level.")
   + "delete ice\npublish\n"
 
 // Between them, these print every card, the statistics and a ranking.
-const reads: List<Text> = ["status s", "check s", "export s", "search s sea-level ice fog flat r*"]
+const reads: List<Text> = [
+  "status s",
+  "check s",
+  "export s",
+  "search s sea-level ice fog flat r* summary:war",
+]
 
 test "whatever fails during a publish, the store has the old generation or the new" with scenarios {
   with_store(() => check_all_or_nothing("edit s", input: second_changes, reads: reads))
@@ -484,5 +489,25 @@ test "a star that doesn't end a word is refused" with scenarios {
   with_store(() => {
     expect run_command("search s war \"{term}\"")
       == failed(2, "the term '{term}' has a * that isn't at the end of a word")
+  })
+}
+
+test "a label keeps a term to one part" with scenarios {
+  with_store(() => {
+    expect found(each("summary:sea", `"Summary:about se*"`)) == ["sea"]
+    expect found("passage:sea").size == 3 and found("CITATION:ng-2020").size == 3
+    expect found("citation:sea passage:ng summary:level").is_empty()
+    expect run_command("search s sea summary:")
+      == failed(2, "the term 'summary:' has no words in it")
+  })
+}
+
+test "terms count once only if they have the same part, words and stars" with scenarios {
+  with_store(() => {
+    expect run_command("search s summary:war* SUMMARY:(War*)")
+      == run_command("search s summary:war*")
+    expect run_command("search s trade").stdout.starts_with("1. war (score 0.9530)")
+    expect run_command("search s trade trade* passage:trade").stdout
+      .starts_with("1. war (score 2.8589)")
   })
 }

@@ -11,24 +11,24 @@ const length_effect = 0.75  // BM25's b: how much less a match counts in a long 
 pub type Needs = any_term | every_term
 pub data Hit { card: Size, score: F64 }
 
-// Whether a search for `phrases` should find the card.
-pub spec fn is_match(card: Card, phrases: [Term], needs: Needs) -> Bool {
-  phrases.any(phrase => times_in(card, phrase) > 0)
-    and (needs is :any_term or phrases.all(phrase => times_in(card, phrase) > 0))
+// Whether a search for `terms` should find the card.
+pub spec fn is_match(card: Card, terms: [Term], needs: Needs) -> Bool {
+  terms.any(term => times_in(card, term) > 0)
+    and (needs is :any_term or terms.all(term => times_in(card, term) > 0))
 }
 
 // The score of `card` among `cards`, worked out from their text alone.
-pub spec fn bm25(card: Card, cards: [Card], phrases: [Term]) -> F64 {
-  phrase = phrases.last() else return 0.0
-  earlier = bm25(card, cards, phrases[..phrases.size - 1])
-  if times_in(card, phrase) > 0 { earlier + bm25_term(card, cards, phrase) } else { earlier }
+pub spec fn bm25(card: Card, cards: [Card], terms: [Term]) -> F64 {
+  term = terms.last() else return 0.0
+  earlier = bm25(card, cards, terms[..terms.size - 1])
+  if times_in(card, term) > 0 { earlier + bm25_term(card, cards, term) } else { earlier }
 }
 
-spec fn bm25_term(card: Card, cards: [Card], phrase: Term) -> F64 {
-  having = cards.count(each => times_in(each, phrase) > 0)
+spec fn bm25_term(card: Card, cards: [Card], term: Term) -> F64 {
+  having = cards.count(each => times_in(each, term) > 0)
   idf = (1.0 + (real(cards.size - having) + 0.5) / (real(having) + 0.5)).ln()
   average = real(cards.sum(each => length(each))) / real(cards.size)
-  times = real(times_in(card, phrase))
+  times = real(times_in(card, term))
   exact = idf
     * (times * (1.2 + 1.0) / (times + 1.2 * (1.0 - 0.75 + 0.75 * (real(length(card)) / average))))
   (exact * 1_099_511_627_776.0).round() / 1_099_511_627_776.0  // to the nearest 2^-40
@@ -40,12 +40,12 @@ spec fn real(count: Int) -> F64 {
 }
 
 // `hits` has just the cards that match, each with its score.
-pub spec fn has_every_match(hits: [Hit], cards: [Card], phrases: [Term], needs: Needs) -> Bool {
+pub spec fn has_every_match(hits: [Hit], cards: [Card], terms: [Term], needs: Needs) -> Bool {
   every hit in hits {
-    hit.card < cards.size and identical(hit.score, bm25(cards[hit.card], cards, phrases))
+    hit.card < cards.size and identical(hit.score, bm25(cards[hit.card], cards, terms))
   }
     and every number, card in cards {
-      hits.any(hit => hit.card == number) == is_match(card, phrases, needs)
+      hits.any(hit => hit.card == number) == is_match(card, terms, needs)
     }
 }
 
@@ -60,50 +60,50 @@ pub spec fn is_best_first(hits: [Hit]) -> Bool {
   }
 }
 
-pub spec fn are_matches(terms: [List<Matches>], cards: [Card], phrases: [Term]) -> Bool {
-  terms.size == phrases.size
-    and every at in 0..terms.size { corpus.lists_matches(terms[at], cards, phrases[at]) }
+pub spec fn are_matches(match_lists: [List<Matches>], cards: [Card], terms: [Term]) -> Bool {
+  match_lists.size == terms.size
+    and every at in 0..match_lists.size { corpus.lists_matches(match_lists[at], cards, terms[at]) }
 }
 
 data Tally { score: F64 = 0.0, terms_found: Int = 0 }
 
-// `terms` has each term's matches.
-pub fn rank(spans: Spans, terms: [List<Matches>], needs: Needs) -> List<Hit> {
+// `match_lists` has each term's matches.
+pub fn rank(spans: Spans, match_lists: [List<Matches>], needs: Needs) -> List<Hit> {
   claim is_best_first(result)
-  claim every built: Corpus, phrases: List<Term> {
-    if spans == built.spans and are_matches(terms, built.cards, phrases) {
-      has_every_match(result, built.cards, phrases, needs)
+  claim every built: Corpus, terms: List<Term> {
+    if spans == built.spans and are_matches(match_lists, built.cards, terms) {
+      has_every_match(result, built.cards, terms, needs)
     }
   }
 
   var tallies = Map<Size, Tally>()
-  for done, term in terms {
-    invariant every built: Corpus, phrases: List<Term> {
-      if spans == built.spans and are_matches(terms, built.cards, phrases) {
-        is_tallied(tallies, built.cards, phrases[..done])
+  for done, term_matches in match_lists {
+    invariant every built: Corpus, terms: List<Term> {
+      if spans == built.spans and are_matches(match_lists, built.cards, terms) {
+        is_tallied(tallies, built.cards, terms[..done])
       }
     }
 
-    add_term(edit tallies, spans, term)
+    add_term(edit tallies, spans, term_matches)
   }
 
-  best_first(tallies, if needs is :every_term { terms.size } else { 1 })
+  best_first(tallies, if needs is :every_term { match_lists.size } else { 1 })
 }
 
-fn add_term(edit tallies: Map<Size, Tally>, spans: Spans, term: [Matches]) {
-  claim every built: Corpus, phrase: Term {
-    if spans == built.spans and corpus.lists_matches(term, built.cards, phrase) {
-      is_added(tallies, old tallies, term, built.cards, phrase)
+fn add_term(edit tallies: Map<Size, Tally>, spans: Spans, term_matches: [Matches]) {
+  claim every built: Corpus, term: Term {
+    if spans == built.spans and corpus.lists_matches(term_matches, built.cards, term) {
+      is_added(tallies, old tallies, term_matches, built.cards, term)
     }
   }
 
   spec before = tallies
   average_length = F64(spans.word_count()) / F64(spans.card_count())
-  weight = rarity(term.size, spans.card_count())
-  for done, matches in term {
-    invariant every built: Corpus, phrase: Term {
-      if spans == built.spans and corpus.lists_matches(term, built.cards, phrase) {
-        is_added(tallies, before, term[..done], built.cards, phrase)
+  weight = rarity(term_matches.size, spans.card_count())
+  for done, matches in term_matches {
+    invariant every built: Corpus, term: Term {
+      if spans == built.spans and corpus.lists_matches(term_matches, built.cards, term) {
+        is_added(tallies, before, term_matches[..done], built.cards, term)
       }
     }
 

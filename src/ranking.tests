@@ -4,7 +4,8 @@ fn search(passages: [Str], texts: [Str], needs: Needs = :any_term) -> List<Hit> 
   built =
     corpus.build(passages.map(passage => Card { id: "x", summary: "", citation: "", passage }))
   wanted = texts.map(text => terms.parse(text))
-  matches = wanted.map(term => built.spans.find(fits_in(built.index, term), term))
+  matches =
+    wanted.map(term => built.spans.find(fits_in(built.index, term.phrase), built.breaks, term))
   rank(built.spans, matches, needs)
 }
 

@@ -5,7 +5,7 @@ import ./cards { Card }
 import ./corpus { Matches }
 import ./generation { Encoding, Generation }
 import ./ranking { Hit, Needs, is_match }
-import ./terms { Term }
+import ./terms { Term, distinct, each_once }
 
 pub data Found { card: Card, score: F64 }
 
@@ -40,7 +40,7 @@ pub spec fn is_answer(
 }
 
 spec fn score(card: Card, cards: [Card], terms: [Term]) -> F64 {
-  ranking.bm25(card, cards, terms.sorted().deduped())
+  ranking.bm25(card, cards, each_once(terms))
 }
 
 spec fn is_above(found: Found, other: Card, other_score: F64) -> Bool {
@@ -60,9 +60,7 @@ pub fn run(generation: Generation, terms: [Term], needs: Needs, limit: Int) -> R
   }
 
   // A term counts once, and the order that terms are given in can't change how a score is rounded.
-  var distinct_terms = terms.sorted()
-  distinct_terms.dedup()
-
+  distinct_terms = distinct(terms)
   hits = ranking.rank(generation.spans(), find_each(generation, distinct_terms), needs)
   results = Results { best: fetch(generation, hits.first_items(limit)), match_count: hits.size }
   prove every encoding: Encoding {
@@ -87,7 +85,8 @@ fn find_each(generation: Generation, terms: [Term]) -> List<List<Matches>> {
     }
   }
 
-  terms.map(term => generation.spans().find(generation.positions_of(term), term))
+  breaks = if terms.all(term => term.scope is :whole_card) { [] } else { generation.breaks() }
+  terms.map(term => generation.spans().find(generation.positions_of(term.phrase), breaks, term))
 }
 
 fn fetch(generation: Generation, hits: [Hit]) -> List<Found> {

@@ -9,8 +9,37 @@ pub spec fn Pattern.stands_for(self, word: Str) -> Bool {
   if @has_star { word.starts_with(@letters) } else { word == @letters }
 }
 
-// The words of a phrase, or a single word.
-pub type Term = List<Pattern> where not it.is_empty()
+// Several words, or just one.
+pub type Phrase = List<Pattern> where not it.is_empty()
+
+// Where in a card a term may match.
+pub table Scope | label: Str {
+  whole_card    | ""
+  summary       | "summary:"
+  citation      | "citation:"
+  passage       | "passage:"
+}
+
+pub data Term { phrase: Phrase, scope: Scope }
+
+// Each term once, and in an order that doesn't depend on the one that they were given in.
+pub fn distinct(terms: [Term]) -> List<Term> {
+  claim result == each_once(terms)
+
+  var sorted = terms.sorted_by(term => (term.phrase[..], Int(term.scope)))
+  sorted.dedup()
+  sorted
+}
+
+pub spec fn each_once(terms: [Term]) -> [Term] {
+  claim every term in terms { result.has(term) }
+  claim every term in result { terms.has(term) }
+  claim every later in 0..result.size {
+    every earlier in 0..later { result[earlier] != result[later] }
+  }
+
+  terms.sorted_by(term => (term.phrase[..], Int(term.scope))).deduped()
+}
 
 pub table Problem | message: Str {
   no_words        | "has no words in it"
@@ -20,8 +49,18 @@ pub table Problem | message: Str {
 pub data BadTerm { text: Text, problem: Problem }
 
 pub fn parse(text: Str) -> Term fails BadTerm {
-  phrase = parse_phrase(text) else fail BadTerm { text, problem: :stray_star }
-  Term.of(phrase) else fail BadTerm { text, problem: :no_words }
+  scope = scope_of(text)
+  patterns = parse_phrase(text[scope.label.size..]) else fail BadTerm { text, problem: :stray_star }
+  Term { phrase: Phrase.of(patterns) else fail BadTerm { text, problem: :no_words }, scope }
+}
+
+fn scope_of(text: Str) -> Scope {
+  lowered = text.lower_ascii()
+  for part in [Scope.summary, :citation, :passage] {
+    if lowered.starts_with(part.label) { return part }
+  }
+
+  :whole_card
 }
 
 // Returns none if a star isn't at the end of a word.

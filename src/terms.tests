@@ -1,6 +1,8 @@
 // The term in its plainest spelling.
 fn plain(text: Str) -> Text {
-  parse(text).map(word => "{word.letters}{if word.has_star { "*" } else { "" }}").join(" ")
+  term = parse(text)
+  "{term.scope.label}"
+    + term.phrase.map(word => "{word.letters}{if word.has_star { "*" } else { "" }}").join(" ")
 }
 
 test "any words of a phrase may end in a star" {
@@ -38,14 +40,27 @@ test "a star anywhere else is refused" {
   expect parse(text) fails BadTerm { text, problem: :stray_star }
 }
 
+test "a label at the start names a part, in any case" {
+  expect plain("Citation:2015") == "citation:2015"
+  expect plain("SUMMARY: Nuclear war*") == "summary:nuclear war*"
+  expect plain("passage:citation:x") == "passage:citation x"
+  expect parse("summary:*") fails BadTerm { text: "summary:*", problem: :stray_star }
+}
+
+test "any other colon is punctuation" {
+  expect plain(each("summary :war", " summary:war", "-summary:war")) == "summary war"
+  expect plain("wrong: no") == "wrong no" and plain("whole_card:x") == "whole card x"
+  expect plain(":war") == "war" and plain("summary") == "summary"
+}
+
 test "a term needs a word" {
-  text = each("", " ", "?", "\u{301}")
+  text = each("", " ", "?", "\u{301}", "summary:", "CITATION: ", "passage::")
   expect parse(text) fails BadTerm { text, problem: :no_words }
 }
 
-test "a term with no star has just the words that a card would" (text: Text) {
+test "a term with no star or label has just the words that a card would" (text: Text) {
   starless = "{text.replace("*", "")} war"
-  expect parse(starless) == words.split(starless).map(letters => Pattern { letters })
+  expect parse(" {starless}").phrase == words.split(starless).map(letters => Pattern { letters })
 }
 
 test "beside any character, a star ends a word just where a letter would have gone on with it" {

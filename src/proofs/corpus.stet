@@ -14,24 +14,29 @@ proof fn spans_add_up(corpus: Corpus, count: Int) {
 proof fn ends_rise(spans: Spans) { claim index.is_rising(spans.ends) }
 
 // Counting the index's matches in each span gives what reading each card would.
-proof fn groups_are_matches(corpus: Corpus, phrase: [Pattern], starts: [Size], matches: [Matches]) {
-  require phrase.size > 0, index.is_rising(starts), groups(matches, starts, corpus.spans.ends)
+proof fn groups_are_matches(
+  corpus: Corpus,
+  breaks: [Breaks],
+  term: Term,
+  starts: [Size],
+  matches: [Matches],
+) {
+  require index.is_rising(starts), groups(matches, starts, corpus.spans.ends, breaks, term.scope)
+  require term.scope is :whole_card or breaks == corpus.breaks
   require every start: Size {
-    starts.has(start) == index.reads(corpus.index.slots, start, phrase)
+    starts.has(start) == index.reads(corpus.index.slots, start, term.phrase)
   }
 
-  claim lists_matches(matches, corpus.cards, phrase)
+  claim lists_matches(matches, corpus.cards, term)
 
   prove every number in 0..corpus.cards.size {
-    count_in(starts, corpus.spans.ends, number) == times_in(corpus.cards[number], phrase)
+    count_in(starts, corpus.spans.ends, number, breaks, term.scope)
+      == times_in(corpus.cards[number], term)
   } by {
-    spec from = start_of(corpus.spans.ends, number)
-    spec to = corpus.spans.ends[number]
-    count_starts(starts, corpus.index.slots, phrase, from, to)
-    card_matches(corpus.index.slots, from, to, corpus.cards[number], phrase)
+    card_matches(corpus, breaks, number, term, starts)
   }
 
-  count_cards(matches, corpus.cards, phrase)
+  count_cards(matches, corpus.cards, term)
 }
 
 spec fn times_between(slots: [Text?], phrase: [Pattern], from: Int, to: Int) -> Int {
@@ -48,16 +53,27 @@ proof fn count_starts(starts: [Size], slots: [Text?], phrase: [Pattern], from: I
   if from < to { count_starts(starts, slots, phrase, from, to - 1) }
 }
 
-proof fn card_matches(slots: [Text?], from: Int, to: Int, card: Card, phrase: [Pattern]) {
-  require phrase.size > 0, 0 <= from <= to <= slots.size, slots[from..to] == card_slots(card)
+proof fn card_matches(corpus: Corpus, breaks: [Breaks], number: Int, term: Term, starts: [Size]) {
+  require 0 <= number < corpus.cards.size, index.is_rising(starts)
+  require term.scope is :whole_card or breaks == corpus.breaks
+  require every start: Size {
+    starts.has(start) == index.reads(corpus.index.slots, start, term.phrase)
+  }
 
-  claim times_between(slots, phrase, from, to) == times_in(card, phrase)
+  claim count_in(starts, corpus.spans.ends, number, breaks, term.scope)
+    == times_in(corpus.cards[number], term)
 
-  spec citation_at = from + words.of(card.summary).size + 1
-  spec passage_at = citation_at + words.of(card.citation).size + 1
-  field_matches(slots, from, words.of(card.summary), phrase)
-  field_matches(slots, citation_at, words.of(card.citation), phrase)
-  field_matches(slots, passage_at, words.of(card.passage), phrase)
+  spec card = corpus.cards[number]
+  spec from = start_of(corpus.spans.ends, number)
+  spec citation_at = corpus.breaks[number].citation
+  spec passage_at = corpus.breaks[number].passage
+  spec to = corpus.spans.ends[number]
+  count_starts(starts, corpus.index.slots, term.phrase, from, citation_at)
+  count_starts(starts, corpus.index.slots, term.phrase, citation_at, passage_at)
+  count_starts(starts, corpus.index.slots, term.phrase, passage_at, to)
+  field_matches(corpus.index.slots, from, words.of(card.summary), term.phrase)
+  field_matches(corpus.index.slots, citation_at, words.of(card.citation), term.phrase)
+  field_matches(corpus.index.slots, passage_at, words.of(card.passage), term.phrase)
 }
 
 // The empty slot after a field stops a match that starts in it from going any further.
@@ -72,15 +88,15 @@ proof fn field_matches(slots: [Text?], from: Int, field: [Text], phrase: [Patter
   }
 }
 
-proof fn count_cards(matches: [Matches], cards: [Card], phrase: [Pattern]) {
+proof fn count_cards(matches: [Matches], cards: [Card], term: Term) {
   require is_by_card(matches), every each in matches { each.card < cards.size }
-  require every number, card in cards { has_card(matches, number) == (times_in(card, phrase) > 0) }
+  require every number, card in cards { has_card(matches, number) == (times_in(card, term) > 0) }
   decreases cards.size
 
-  claim matches.size == cards.count(card => times_in(card, phrase) > 0)
+  claim matches.size == cards.count(card => times_in(card, term) > 0)
 
   if cards.last() is some(card) {
-    spec rest = if times_in(card, phrase) > 0 { matches[..matches.size - 1] } else { matches }
-    count_cards(rest, cards[..cards.size - 1], phrase)
+    spec rest = if times_in(card, term) > 0 { matches[..matches.size - 1] } else { matches }
+    count_cards(rest, cards[..cards.size - 1], term)
   }
 }

@@ -12,21 +12,22 @@ proof fn best_hits_are_the_answer(
   hits: [Hit],
   cards: [Card],
   terms: [Term],
-  distinct: [Term],
+  distinct_terms: [Term],
   needs: Needs,
   limit: Int,
 ) {
   require cards.strictly_sorted((a, b) => a.id < b.id), limit >= 0
-  require distinct == terms.sorted().deduped()
-  require every term in terms { distinct.has(term) }, every term in distinct { terms.has(term) }
-  require ranking.is_best_first(hits), ranking.has_every_match(hits, cards, distinct, needs)
+  require distinct_terms == each_once(terms)
+  require every term in terms { distinct_terms.has(term) },
+    every term in distinct_terms { terms.has(term) }
+  require ranking.is_best_first(hits), ranking.has_every_match(hits, cards, distinct_terms, needs)
   require results.match_count == hits.size
   require are_fetched(results.best, hits[..min(limit, hits.size)], cards)
 
   claim is_answer(results, cards, terms, needs, limit)
 
   prove every card in cards {
-    is_match(card, terms, needs) == is_match(card, distinct, needs)
+    is_match(card, terms, needs) == is_match(card, distinct_terms, needs)
   }
 
   count_hits(hits, cards, terms, needs, cards.size)
