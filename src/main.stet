@@ -31,8 +31,9 @@ type Command =
   | check(store: cli.File)  // compare the published generation with a fresh index of its cards
 
 data Search {
-  all: Bool,          // only cards that have every term
-  limit: Limit = 10,  // show at most N cards
+  all: Bool,              // only cards that have every term
+  ruled_out: List<Text>,  // leave out the cards that have TERM
+  limit: Limit = 10,      // show at most N cards
 }
 
 data Export {
@@ -43,7 +44,7 @@ type Terms = List<Text> where not it.is_empty()
 type Limit = Int where it >= 1
 
 Command is cli.Cli { change as "edit" }
-Search is cli.Cli { limit as "-n --limit" }
+Search is cli.Cli { ruled_out as "--not TERM", limit as "-n --limit" }
 Export is cli.Cli
 
 data NoSuchCard { id: Text }
@@ -65,8 +66,9 @@ fn edit_store(folder: Path, input: Path?) {
 
 fn print_search(folder: Path, texts: [Text], options: Search) {
   wanted = texts.map(text => terms.parse(text))
+  ruled_out = options.ruled_out.map(text => terms.parse(text))
   needs: ranking.Needs = if options.all { :every_term } else { :any_term }
-  results = search.run(store.open_indexed(folder), wanted, needs, options.limit)
+  results = search.run(store.open_indexed(folder), wanted, ruled_out, needs, options.limit)
 
   for place, found in results.best {
     Console.print("{place + 1}. {found.card.id} (score {found.score.to_fixed(4)})")

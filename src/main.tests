@@ -218,7 +218,7 @@ const reads: List<Text> = [
   "status s",
   "check s",
   "export s",
-  "search s sea-level ice fog flat r* summary:war",
+  "search s sea-level ice fog flat r* summary:war --not trade",
 ]
 
 test "whatever fails during a publish, the store has the old generation or the new" with scenarios {
@@ -509,5 +509,31 @@ test "terms count once only if they have the same part, words and stars" with sc
     expect run_command("search s trade").stdout.starts_with("1. war (score 0.9530)")
     expect run_command("search s trade trade* passage:trade").stdout
       .starts_with("1. war (score 2.8589)")
+  })
+}
+
+test "--not leaves out a card that has any of its terms, before the limit and the count"
+    with scenarios {
+  with_store(() => {
+    expect found("sea --not trade --not summary:ic*") == ["sea"]
+    expect found("sea --not level-sea --not citation:sea") == found("sea")
+    expect found("--not=-trade --all sea level") == ["sea"]
+    expect run_command("search s sea --not sea") == printed("0 of 0 matches\n")
+
+    // This is the second card's score without --not.
+    expect run_command("search s melts trade sea-ice --not melts -n 1")
+      == printed("1. war (score 0.9530)\n   About war\n   Ng 2020\n1 of 1 match\n")
+  })
+}
+
+test "--not needs a proper term, and another to search for" with scenarios {
+  with_store(() => {
+    expect run_command("search s sea --not *ism")
+      == failed(2, "the term '*ism' has a * that isn't at the end of a word")
+    expect run_command("search s sea --not passage:")
+      == failed(2, "the term 'passage:' has no words in it")
+    result =
+      run_command(each("search s --not sea", "search s --not sea --not war", "search s sea --not"))
+    expect result.exit_code == 2 and result.stdout == ""
   })
 }

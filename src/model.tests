@@ -5,9 +5,25 @@ import ./main as program
 
 // With so few, changes often name the same card, and phrases often match.
 type Id = a | b | c | d
-type Word = ice | sea | war
+type Word = ice | sea | seas | war
 type Words = List<Word> where 1 <= it.size <= 6
-type Phrase = List<Word> where 1 <= it.size <= 3
+type Phrase = List<Typed> where 1 <= it.size <= 3
+
+// A word of a search, and the words that it stands for.
+table Typed | text: Str | words: List<Word> {
+  ice       | "ice"     | [:ice]
+  sea       | "sea"     | [:sea]
+  seas      | "seas"    | [:seas]
+  war       | "war"     | [:war]
+  sea_star  | "sea*"    | [:sea, :seas]
+  s_star    | "s*"      | [:sea, :seas]
+  seas_star | "seas*"   | [:seas]
+  war_star  | "war*"    | [:war]
+  ea_star   | "ea*"     | []
+}
+
+type Part = summary | citation | passage
+data Term { phrase: Phrase, part: Part? }
 
 data Card { summary: Words, citation: Words, passage: Words }
 type Change = put(Id, Card) | delete(Id)
@@ -15,7 +31,9 @@ type Ending = publish | abandon
 data Session { changes: List<Change>, ending: Ending }
 type Sessions = List<Session> where it.size <= 6
 type Limit = Int where 1 <= it <= 4
-type Query = List<Phrase> where 1 <= it.size <= 3
+type Terms = List<Term> where 1 <= it.size <= 3
+type RuledOut = List<Term> where it.size <= 2
+data Query { terms: Terms, ruled_out: RuledOut }
 
 fn spell(words: [Word], separator: Str) -> Text { words.map(word => word.name).join(separator) }
 
@@ -26,35 +44,48 @@ fn card_text(verb: Str, id: Id, card: Card) -> Text {
 
 fn Card.length(self) -> Int { @summary.size + @citation.size + @passage.size }
 
-fn Card.count(self, phrase: [Word]) -> Int {
+fn Card.count(self, term: Term) -> Int {
   var count = 0
-  for field in [@summary, @citation, @passage] {
-    for start in 0..field.size { count += Int(field[start..].starts_with(phrase)) }
+  for at, field in [@summary, @citation, @passage] {
+    if term.part is some(part) and Int(part) != at { continue }
+
+    for start in 0..field.size { count += Int(starts_with(field[start..], term.phrase)) }
   }
 
   count
 }
 
-fn score(card: Card, all_cards: [Card], phrase: [Word]) -> F64 {
+fn starts_with(words: [Word], phrase: [Typed]) -> Bool {
+  first = phrase.first() else return true
+  words.first() is some(word) and first.words.has(word) and starts_with(words[1..], phrase[1..])
+}
+
+fn Term.typed(self) -> Text {
+  label = if @part is some(part) { "{part}:" } else { "" }
+  label + @phrase.map(word => word.text).join("-")
+}
+
+fn score(card: Card, all_cards: [Card], term: Term) -> F64 {
   total = F64(all_cards.size)
-  having = F64(all_cards.count(other => other.count(phrase) > 0))
+  having = F64(all_cards.count(other => other.count(term) > 0))
   average = F64(all_cards.sum(other => other.length())) / total
-  count = F64(card.count(phrase))
+  count = F64(card.count(term))
   ((total + 1.0) / (having + 0.5)).ln() * count * 2.2
     / (count + 0.3 + 0.9 * F64(card.length()) / average)
 }
 
 // The line that a search should print for each card, without its place.
 fn expected_lines(cards: Map<Id, Card>, query: Query, needs_all: Bool) -> Map<Text, F64> {
-  phrases = Set.of(query).keys()
+  terms = Set.of(query.terms).keys()
   var lines = Map<Text, F64>()
   for id, card in cards {
-    matched = phrases.count(phrase => card.count(phrase) > 0)
-    if matched == 0 or (needs_all and matched < phrases.size) { continue }
+    matched = terms.count(term => card.count(term) > 0)
+    if matched == 0 or (needs_all and matched < terms.size) { continue }
+    if query.ruled_out.any(term => card.count(term) > 0) { continue }
 
-    // In sorted order, the same scores give the same sum, whichever phrases they're for.
+    // In sorted order, the same scores give the same sum, whichever terms they're for.
     var sum = 0.0
-    for part in phrases.map(phrase => score(card, cards.values(), phrase)).sorted_by(part => part) {
+    for part in terms.map(term => score(card, cards.values(), term)).sorted_by(part => part) {
       sum += part
     }
 
@@ -65,7 +96,8 @@ fn expected_lines(cards: Map<Id, Card>, query: Query, needs_all: Bool) -> Map<Te
 }
 
 fn search(store: Str, query: Query, needs_all: Bool, options: Str = "") -> CommandResult {
-  terms = query.map(phrase => spell(phrase, "-")).join(" ")
+  terms = query.terms.map(term => term.typed()).join(" ")
+    + query.ruled_out.map(term => " --not {term.typed()}").join("")
   run_command("search {store} {terms}{if needs_all { " --all" } else { "" }}{options}")
 }
 
@@ -127,6 +159,7 @@ test "after any history, a search agrees with the model and with a fresh store" 
       }
 
       expect_model_results(published, query, needs_all, limit)
+      expect_model_results(published, Query { ..query, ruled_out: [] }, needs_all, limit)
     }
 
     // Empty publishes bring the fresh store to the same number, so that even the bytes have to

@@ -12,20 +12,27 @@ pub data Found { card: Card, score: F64 }
 // `best` is at most `limit` of the `match_count` cards that match, with the best first.
 pub data Results { best: List<Found>, match_count: Size }
 
+// Whether a search should find the card.
+spec fn is_wanted(card: Card, terms: [Term], ruled_out: [Term], needs: Needs) -> Bool {
+  is_match(card, terms, needs) and ruled_out.all(term => corpus.times_in(card, term) == 0)
+}
+
 // What a search of `cards` should give. It mentions no index, and no card that isn't in the list.
+// A card's score, and so its place, doesn't depend on what's ruled out.
 pub spec fn is_answer(
   results: Results,
   cards: [Card],
   terms: [Term],
+  ruled_out: [Term],
   needs: Needs,
   limit: Int,
 ) -> Bool {
   best = results.best
-  results.match_count == cards.count(card => is_match(card, terms, needs))
+  results.match_count == cards.count(card => is_wanted(card, terms, ruled_out, needs))
     and best.size == min(limit, results.match_count)
     and every found in best {
       cards.has(found.card)
-        and is_match(found.card, terms, needs)
+        and is_wanted(found.card, terms, ruled_out, needs)
         and identical(found.score, score(found.card, cards, terms))
     }
     and every later in 0..best.size {
@@ -33,7 +40,7 @@ pub spec fn is_answer(
     }
     // The limit only cuts off the worst.
     and every card in cards {
-      if is_match(card, terms, needs) and best.all(found => found.card != card) {
+      if is_wanted(card, terms, ruled_out, needs) and best.all(found => found.card != card) {
         every found in best { is_above(found, card, score(card, cards, terms)) }
       }
     }
@@ -49,27 +56,35 @@ spec fn is_above(found: Found, other: Card, other_score: F64) -> Bool {
     and if found.score == other_score { found.card.id < other.id }
 }
 
-pub fn run(generation: Generation, terms: [Term], needs: Needs, limit: Int) -> Results {
+pub fn run(
+  generation: Generation,
+  terms: [Term],
+  ruled_out: [Term],
+  needs: Needs,
+  limit: Int,
+) -> Results {
   proved require not generation.is_outdated
 
   claim never uses files except [files.read]
   claim every encoding: Encoding {
     if succeeds and generation.is_from(encoding) {
-      is_answer(result, encoding.corpus.cards, terms, needs, limit)
+      is_answer(result, encoding.corpus.cards, terms, ruled_out, needs, limit)
     }
   }
 
   // A term counts once, and the order that terms are given in can't change how a score is rounded.
   distinct_terms = distinct(terms)
-  hits = ranking.rank(generation.spans(), find_each(generation, distinct_terms), needs)
+  all_hits = ranking.rank(generation.spans(), find_each(generation, distinct_terms), needs)
+  spec ranked = all_hits
+  hits = without(all_hits, find_each(generation, ruled_out))
   results = Results { best: fetch(generation, hits.first_items(limit)), match_count: hits.size }
   prove every encoding: Encoding {
     if generation.is_from(encoding) {
-      is_answer(results, encoding.corpus.cards, terms, needs, limit)
+      is_answer(results, encoding.corpus.cards, terms, ruled_out, needs, limit)
     }
   } by {
     best_hits_are_the_answer(
-      results, hits, encoding.corpus.cards, terms, distinct_terms, needs, limit,
+      results, ranked, hits, encoding.corpus.cards, terms, distinct_terms, ruled_out, needs, limit,
     )
   }
 
@@ -87,6 +102,24 @@ fn find_each(generation: Generation, terms: [Term]) -> List<List<Matches>> {
 
   breaks = if terms.all(term => term.scope is :whole_card) { [] } else { generation.breaks() }
   terms.map(term => generation.spans().find(generation.positions_of(term.phrase), breaks, term))
+}
+
+// The hits whose cards are in none of `match_lists`.
+fn without(take hits: List<Hit>, match_lists: [List<Matches>]) -> List<Hit> {
+  claim if ranking.is_best_first(old hits) { ranking.is_best_first(result) }
+  claim every hit in result { (old hits).any(each => identical(each, hit)) }
+  claim every card: Size {
+    result.any(hit => hit.card == card)
+      == ((old hits).any(hit => hit.card == card)
+        and match_lists.all(list => not corpus.has_card(list, card)))
+  }
+
+  for list in match_lists {
+    cards = Set.of(list.map(matches => matches.card))
+    hits.retain(hit => not cards.has(hit.card))
+  }
+
+  hits
 }
 
 fn fetch(generation: Generation, hits: [Hit]) -> List<Found> {
