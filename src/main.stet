@@ -6,6 +6,7 @@ import io
 import system
 import ./blocks
 import ./cards
+import ./excerpt
 import ./generation
 import ./ranking
 import ./script
@@ -33,6 +34,7 @@ type Command =
 data Search {
   all: Bool,              // only cards that have every term
   ruled_out: List<Text>,  // leave out the cards that have TERM
+  context: Bool,          // quote the passage where it matches
   limit: Limit = 10,      // show at most N cards
 }
 
@@ -74,6 +76,9 @@ fn print_search(folder: Path, texts: [Text], options: Search) {
     Console.print("{place + 1}. {found.card.id} (score {found.score.to_fixed(4)})")
     Console.print("   {found.card.summary}")
     Console.print("   {found.card.citation}")
+    if options.context {
+      Console.print("   > {excerpt.of(found.card.passage, results.terms)}")
+    }
   }
 
   Console.print("{results.best.size} of {results.match_count.with_noun("match", "matches")}")

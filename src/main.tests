@@ -218,7 +218,7 @@ const reads: List<Text> = [
   "status s",
   "check s",
   "export s",
-  "search s sea-level ice fog flat r* summary:war --not trade",
+  "search s sea-level ice fog flat r* summary:war --not trade --context",
 ]
 
 test "whatever fails during a publish, the store has the old generation or the new" with scenarios {
@@ -535,5 +535,14 @@ test "--not needs a proper term, and another to search for" with scenarios {
     result =
       run_command(each("search s --not sea", "search s --not sea --not war", "search s sea --not"))
     expect result.exit_code == 2 and result.stdout == ""
+  })
+}
+
+test "a term's rarity for an excerpt counts the cards that are ruled out, and every part"
+    with scenarios {
+  far = " x".repeat(9)
+  with_passages([("a", "war{far} ice"), ("war", "fog"), ("b", "fog war"), ("c", "ice")], () => {
+    expect run_command("search s war ice --all --not fog --context").stdout.lines()[3]
+      == "   > ...{" x".repeat(8)} **ice**"
   })
 }

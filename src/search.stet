@@ -9,8 +9,11 @@ import ./terms { Term, distinct, each_once }
 
 pub data Found { card: Card, score: F64 }
 
+// A term, and how many cards it matches. That includes any that are ruled out.
+pub data Counted { term: Term, card_count: Size }
+
 // `best` is at most `limit` of the `match_count` cards that match, with the best first.
-pub data Results { best: List<Found>, match_count: Size }
+pub data Results { best: List<Found>, match_count: Size, terms: List<Counted> }
 
 // Whether a search should find the card.
 spec fn is_wanted(card: Card, terms: [Term], ruled_out: [Term], needs: Needs) -> Bool {
@@ -46,6 +49,12 @@ pub spec fn is_answer(
     }
 }
 
+spec fn are_counted(counted: [Counted], cards: [Card], terms: [Term]) -> Bool {
+  counted.map(each => each.term) == each_once(terms) and every each in counted {
+    each.card_count == cards.count(card => corpus.times_in(card, each.term) > 0)
+  }
+}
+
 spec fn score(card: Card, cards: [Card], terms: [Term]) -> F64 {
   ranking.bm25(card, cards, each_once(terms))
 }
@@ -69,15 +78,25 @@ pub fn run(
   claim every encoding: Encoding {
     if succeeds and generation.is_from(encoding) {
       is_answer(result, encoding.corpus.cards, terms, ruled_out, needs, limit)
+        and are_counted(result.terms, encoding.corpus.cards, terms)
     }
   }
 
   // A term counts once, and the order that terms are given in can't change how a score is rounded.
   distinct_terms = distinct(terms)
-  all_hits = ranking.rank(generation.spans(), find_each(generation, distinct_terms), needs)
+  match_lists = find_each(generation, distinct_terms)
+  all_hits = ranking.rank(generation.spans(), match_lists, needs)
   spec ranked = all_hits
   hits = without(all_hits, find_each(generation, ruled_out))
-  results = Results { best: fetch(generation, hits.first_items(limit)), match_count: hits.size }
+  results = Results {
+    best: fetch(generation, hits.first_items(limit)),
+    match_count: hits.size,
+    terms: List.filled_by(distinct_terms.size, at => Counted {
+      term: distinct_terms[at],
+      card_count: match_lists[at].size,
+    }),
+  }
+
   prove every encoding: Encoding {
     if generation.is_from(encoding) {
       is_answer(results, encoding.corpus.cards, terms, ruled_out, needs, limit)
