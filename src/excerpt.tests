@@ -61,3 +61,83 @@ test "any passage's excerpt, without its marks, is a stretch of it" (
   after = if shown.ends_with(" ...") { "" } else { " ." }
   expect ". {pieces.join(" ")} .".contains("{before}{shown.replace("...", "")}{after}")
 }
+
+// A model of the rules, for passages whose pieces have none, one or two words.
+table Piece | written: Str | letters: Str {
+  dash      | "—"          | ""
+  filler    | "x"          | "x"
+  a         | "A,"         | "a"
+  ab        | "(ab)"       | "ab"
+  b         | "b"          | "b"
+  a_b       | "a-b"        | "a b"
+}
+
+table Typed | text: Str | stands_for: Str {
+  a         | "a"       | "a"
+  b         | "b"       | "b"
+  a_star    | "a*"      | "a ab"
+}
+
+type Phrase = List<Typed> where 1 <= it.size <= 3
+data Drawn { phrase: Phrase, is_rare: Bool }
+type AllDrawn = List<Drawn> where it.size <= 3
+type Pieces = List<Piece> where 1 <= it.size <= 20
+
+fn words_in(pieces: [Piece]) -> List<Str> { pieces.flat_map(piece => piece.letters.words().list()) }
+
+// The first and last piece of the match that starts at this word, if there is one.
+fn covered(pieces: [Piece], phrase: [Typed], first_word: Int) -> (Int, Int)? {
+  for at, typed in phrase {
+    if not typed.stands_for.words().has(try words_in(pieces).get(first_word + at)) { return none }
+  }
+
+  (piece_of(pieces, first_word), piece_of(pieces, first_word + phrase.size - 1))
+}
+
+fn piece_of(pieces: [Piece], word: Int) -> Int {
+  var count = 0
+  while words_in(pieces[..count + 1]).size <= word { count += 1 }
+  count
+}
+
+fn expected_excerpt(pieces: [Piece], all_drawn: [Drawn]) -> Text {
+  var marked = Set<Int>(), chosen: (Int, Int)? = none
+  for is_rare in [true, false] {
+    for first_word in 0..words_in(pieces).size {
+      for drawn in all_drawn.sorted_by(drawn => -drawn.phrase.size) {
+        if drawn.is_rare != is_rare { continue }
+
+        (first, last) = covered(pieces, drawn.phrase, first_word) else continue
+        for at in first..=last { marked.add(at) }
+        if chosen is none { chosen = (first - 8, last + 8) }
+      }
+    }
+  }
+
+  (first, last) = chosen else (0, 15)
+  var parts = List<Text>()
+  for at, piece in pieces {
+    stars = if marked.has(at) { "**" } else { "" }
+    parts.push(if first <= at <= last { "{stars}{piece.written}{stars}" } else { "..." })
+  }
+
+  parts.join(" ")
+    .replace("** **", " ")
+    .words()
+    .list()
+    .chunks_by(part => part == "...")
+    .map(run => if run[0] == "..." { "..." } else { run.join(" ") })
+    .join(" ")
+}
+
+test "an excerpt agrees with the model" (drawn_pieces: Pieces, all_drawn: AllDrawn) {
+  // Each filler is repeated, so that many passages are long enough to be cut.
+  pieces = drawn_pieces.flat_map(piece => List.filled(if piece is :filler { 7 } else { 1 }, piece))
+  counted = all_drawn.map(drawn => Counted {
+    term: terms.parse(drawn.phrase.map(typed => typed.text).join(" ")),
+    card_count: if drawn.is_rare { 1 } else { 2 },
+  })
+
+  expect of(pieces.map(piece => piece.written).join("\n\t"), counted)
+    == expected_excerpt(pieces, all_drawn)
+}
