@@ -132,10 +132,43 @@ pub fn Reader.get<T: Bytes<bytes.Anywhere> + Owned>(self, location: Location) ->
 
   if location.size > @size - location.at { fail Damaged {} }
 
-  block = @file.read_exact(location.at, location.size) else fail Damaged {}
-  if crc.crc32c(0, block) != location.checksum { fail Damaged {} }
+  decode<T>(@file.read_exact(location.at, location.size) else fail Damaged {}, location.checksum)
+}
+
+fn decode<T: Bytes<bytes.Anywhere> + Owned>(block: [u8], checksum: u32) -> T {
+  if crc.crc32c(0, block) != checksum { fail Damaged {} }
 
   bytes.try_decode<T>(block) else fail Damaged {}
+}
+
+// Blocks that lie together. One read is much faster than a read for each, if they're small.
+pub type Run { at: Size, contents: List<u8> }
+
+pub spec fn Run.is_from(self, file: [u8]) -> Bool {
+  @at + @contents.size <= file.size and @contents == file[@at..@at + @contents.size]
+}
+
+// The blocks from `first` to `last`.
+pub fn Reader.read_run(self, first: Location, last: Location) -> Run {
+  claim every contents: List<u8> {
+    if succeeds and @has_read(contents) { result.is_from(contents) }
+  }
+
+  if first.at > last.at or last.size > @size - last.at { fail Damaged {} }
+
+  contents = @file.read_exact(first.at, last.at + last.size - first.at) else fail Damaged {}
+  Run { at: first.at, contents }
+}
+
+pub fn Run.get<T: Bytes<bytes.Anywhere> + Owned>(self, location: Location) -> T {
+  claim every file: List<u8>, value: T {
+    if succeeds and bytes.is_lossless<T>() and @is_from(file) and has_block(file, location, value) {
+      bytes.is_copy(result, value)
+    }
+  }
+
+  from = location.at - @at
+  decode<T>(@contents.slice(from, from + location.size) else fail Damaged {}, location.checksum)
 }
 
 pub fn Reader.is_exactly(self, contents: [u8]) -> Bool { @file.read_exact(0, @size) == contents }

@@ -313,37 +313,35 @@ fn Generation.positions_of_word(self, word: Text) -> List<Size>? {
   }
 
   location = try @root.words.find(@reader, word)
+  saved = @reader.get<WordPositions>(location)
   prove every encoding: Encoding {
     if @is_from(encoding) {
       any entry in encoding.word_entries { entry.key == word and entry.location == location }
     }
   }
 
-  @positions_at(location)
+  @check_positions(saved.positions)
+  take saved.positions
 }
 
 fn Generation.positions_of_prefix(self, prefix: Text) -> List<Size> {
+  // The words' blocks were written in order, so these lie together.
+  entries = @root.words.starting_with(@reader, prefix)
+  if entries.is_empty() { return [] }
+
+  run = @reader.read_run(entries[0].location, entries[entries.size - 1].location)
   var positions = List<Size>()
-  for entry in @root.words.starting_with(@reader, prefix) {
-    positions.append(@positions_at(entry.location))
+  for entry in entries {
+    positions.extend(run.get<WordPositions>(entry.location).positions)
   }
 
   positions.sort_by_int(position => position)
+  @check_positions(positions)
   positions
 }
 
-fn Generation.positions_at(self, location: blocks.Location) -> List<Size> {
-  claim every encoding: Encoding {
-    if succeeds and @is_from(encoding) {
-      every entry in encoding.word_entries {
-        if entry.location == location { encoding.corpus.index.positions.get(entry.key) == result }
-      }
-    }
-  }
-
-  saved = @reader.get<WordPositions>(location)
-  if saved.positions.last() is some(last) and last >= @root.spans.slot_count() { fail Damaged {} }
-  take saved.positions
+fn Generation.check_positions(self, rising: [Size]) {
+  if rising.last() is some(last) and last >= @root.spans.slot_count() { fail Damaged {} }
 }
 
 // Reads every byte, and fails unless the file is the one that its cards would make afresh.

@@ -61,6 +61,14 @@ test "damage to any byte is noticed by whatever reads it" {
   expect read_everything(contents) fails Damaged {}
 }
 
+test "damage to any byte gives a star its right positions, or none" {
+  var contents = encode(1, sample)
+  phrase = terms.parse("r* 2* t*").phrase
+  expected = open_bytes(contents).positions_of(phrase)
+  contents[each(0..contents.size)] ^= 1
+  expect (open_bytes(contents).positions_of(phrase) == expected) catch Damaged {} { true }
+}
+
 test "a block that the disk won't read costs a rescue just that block" {
   opened = open_bytes(encode(1, sample))
   rescue = simulate(only: [:error], () => opened.rescue())
