@@ -1,5 +1,7 @@
 // Finds a block by its key, or by its key's place in order, and reads just one page to do it. It
 // also finds all the keys that start in the same way.
+part proofs/directory
+
 import bytes { Bytes }
 import ./blocks { Damaged, Location }
 
@@ -78,9 +80,33 @@ pub fn Directory.starting_with(self, reader: blocks.Reader, prefix: Str) -> List
 
   var found = List<Entry>()
   for number, page in @pages {
+    invariant every contents: List<u8>, written: List<Entry> {
+      if reader.has_read(contents) and @lists(written, contents) {
+        found == written[..min(number * page_size, written.size)].filter(
+          entry => entry.key.starts_with(prefix)
+        )
+      }
+    }
+
     is_too_early = @pages.get(number + 1) is some(next) and next.key <= prefix
     is_too_late = page.key > prefix and not page.key.starts_with(prefix)
-    if is_too_early or is_too_late { continue }
+    if is_too_early or is_too_late {
+      prove every contents: List<u8>, written: List<Entry> {
+        if @lists(written, contents) {
+          every at in number * page_size..min((number + 1) * page_size, written.size) {
+            not written[at].key.starts_with(prefix)
+          }
+        }
+      } by {
+        prove every at in number * page_size..min((number + 1) * page_size, written.size) {
+          not written[at].key.starts_with(prefix)
+        } by {
+          keys_lie_together(prefix, page.key, written[at].key)
+        }
+      }
+
+      continue
+    }
 
     found.append(
       reader.get<Page>(page.location).entries.filter(entry => entry.key.starts_with(prefix))

@@ -13,6 +13,7 @@ data Word { letters: Text, piece: Size }
 
 // It covers the pieces `from..to`. `card_count` is how many cards its term matches.
 data Match { card_count: Size, first_word: Size, word_count: Size, from: Size, to: Size }
+  where from < to
 
 pub fn of(passage: Str, terms: [Counted]) -> Text {
   // It's one unbroken stretch of the passage, and says just where that was cut.
@@ -62,6 +63,8 @@ fn find_matches(passage: [Word], terms: [Counted]) -> List<Match> {
 }
 
 fn fits(stretch: [Word], phrase: [Pattern]) -> Bool {
+  require stretch.size == phrase.size
+
   claim result == every at, pattern in phrase { pattern.stands_for(stretch[at].letters) }
 
   for at, pattern in phrase {
@@ -82,6 +85,7 @@ fn fits(stretch: [Word], phrase: [Pattern]) -> Bool {
 // `marked` pieces, and dots at each end that was cut.
 spec fn is_quotation(text: [u8], pieces: [Str], from: Int, to: Int, marked: [Bool]) -> Bool {
   0 <= from <= to <= pieces.size
+    and (from < to or pieces.is_empty())
     and marked.size == pieces.size
     and text
       == (if from > 0 { "... ".bytes } else { [] })
@@ -102,6 +106,7 @@ spec fn with_marks(pieces: [Str], marked: [Bool], count: Int) -> [u8] {
 
 fn quote(pieces: [Str], from: Size, to: Size, marked: [Bool]) -> Text {
   require from <= to <= pieces.size, marked.size == pieces.size
+  proved require from < to or pieces.is_empty()
 
   claim is_quotation(result, pieces, from, to, marked)
 

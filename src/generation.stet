@@ -325,19 +325,86 @@ fn Generation.positions_of_word(self, word: Text) -> List<Size>? {
 }
 
 fn Generation.positions_of_prefix(self, prefix: Text) -> List<Size> {
-  // The words' blocks were written in order, so these lie together.
+  claim every encoding: Encoding {
+    if succeeds and @is_from(encoding) {
+      index.lists_fits(result, encoding.corpus.index.slots, Pattern {
+        letters: prefix,
+        has_star: true,
+      })
+    }
+  }
+
   entries = @root.words.starting_with(@reader, prefix)
+  prove every encoding: Encoding {
+    if @is_from(encoding) {
+      every entry in entries {
+        encoding.word_entries.has(entry) and entry.key.starts_with(prefix)
+      }
+        and every entry in encoding.word_entries {
+          if entry.key.starts_with(prefix) { entries.has(entry) }
+        }
+    }
+  }
+
+  // Each word that starts this way has an entry.
+  prove every encoding: Encoding, at: Size {
+    if @is_from(encoding)
+        and at < encoding.corpus.index.slots.size
+        and encoding.corpus.index.slots[at] is some(word)
+        and word.starts_with(prefix) {
+      any entry in entries { entry.key == word }
+    }
+  }
+
+  var positions = @positions_of_entries(entries)
+  spec unsorted = positions
+  positions.sort_by_int(position => position)
+  positions.dedup()
+  prove index.is_rising(positions)
+  prove every at: Size { positions.has(at) == unsorted.has(at) }
+  @check_positions(positions)
+  positions
+}
+
+// All the positions of these words, in no order. They have to be neighbors in the list of words, so
+// that their blocks lie together.
+fn Generation.positions_of_entries(self, entries: [Entry]) -> List<Size> {
+  claim every encoding: Encoding {
+    if succeeds
+        and @is_from(encoding)
+        and every entry in entries { encoding.word_entries.has(entry) } {
+      are_positions(result, entries, encoding.corpus.index.slots)
+    }
+  }
+
   if entries.is_empty() { return [] }
 
   run = @reader.read_run(entries[0].location, entries[entries.size - 1].location)
   var positions = List<Size>()
-  for entry in entries {
-    positions.extend(run.get<WordPositions>(entry.location).positions)
+  for done, entry in entries {
+    invariant every encoding: Encoding {
+      if @is_from(encoding) and every each in entries { encoding.word_entries.has(each) } {
+        are_positions(positions, entries[..done], encoding.corpus.index.slots)
+      }
+    }
+
+    saved = run.get<WordPositions>(entry.location)
+    prove every encoding: Encoding {
+      if @is_from(encoding) and encoding.word_entries.has(entry) {
+        encoding.corpus.index.positions.get(entry.key) == saved.positions
+      }
+    }
+
+    positions.extend(saved.positions)
   }
 
-  positions.sort_by_int(position => position)
-  @check_positions(positions)
   positions
+}
+
+spec fn are_positions(positions: [Size], entries: [Entry], slots: [Text?]) -> Bool {
+  every at: Size {
+    positions.has(at) == (at < slots.size and any entry in entries { slots[at] == entry.key })
+  }
 }
 
 fn Generation.check_positions(self, rising: [Size]) {

@@ -30,6 +30,9 @@ pub type Index {
 }
   claim @slot_count == @slots.size
   claim every word: Text { is_indexed(word, @positions, @slots) }
+  claim every slot in @slots {
+    if slot is some(word) { @positions.has(word) }
+  }
 
 pub fn Index.new() -> Index {
   claim result.slots.size == 0

@@ -4,8 +4,8 @@ part proofs/search
 import ./cards { Card }
 import ./corpus { Matches }
 import ./generation { Encoding, Generation }
-import ./ranking { Hit, Needs, is_match }
-import ./terms { Term, distinct, each_once }
+import ./ranking { Hit, Needs, bm25, is_match }
+import ./terms { Term, each_once, is_each_once }
 
 pub data Found { card: Card, score: F64 }
 
@@ -36,7 +36,7 @@ pub spec fn is_answer(
     and every found in best {
       cards.has(found.card)
         and is_wanted(found.card, terms, ruled_out, needs)
-        and identical(found.score, score(found.card, cards, terms))
+        and identical(found.score, bm25(found.card, cards, terms))
     }
     and every later in 0..best.size {
       every earlier in 0..later { is_above(best[earlier], best[later].card, best[later].score) }
@@ -44,19 +44,16 @@ pub spec fn is_answer(
     // The limit only cuts off the worst.
     and every card in cards {
       if is_wanted(card, terms, ruled_out, needs) and best.all(found => found.card != card) {
-        every found in best { is_above(found, card, score(card, cards, terms)) }
+        every found in best { is_above(found, card, bm25(card, cards, terms)) }
       }
     }
 }
 
 spec fn are_counted(counted: [Counted], cards: [Card], terms: [Term]) -> Bool {
-  counted.map(each => each.term) == each_once(terms) and every each in counted {
-    each.card_count == cards.count(card => corpus.times_in(card, each.term) > 0)
+  counted.size == terms.size and every at, term in terms {
+    counted[at].term == term
+      and counted[at].card_count == cards.count(card => corpus.times_in(card, term) > 0)
   }
-}
-
-spec fn score(card: Card, cards: [Card], terms: [Term]) -> F64 {
-  ranking.bm25(card, cards, each_once(terms))
 }
 
 spec fn is_above(found: Found, other: Card, other_score: F64) -> Bool {
@@ -75,15 +72,19 @@ pub fn run(
   proved require not generation.is_outdated
 
   claim never uses files except [files.read]
-  claim every encoding: Encoding {
-    if succeeds and generation.is_from(encoding) {
-      is_answer(result, encoding.corpus.cards, terms, ruled_out, needs, limit)
-        and are_counted(result.terms, encoding.corpus.cards, terms)
+  claim if succeeds {
+    any distinct: List<Term> {
+      is_each_once(distinct, terms) and every encoding: Encoding {
+        if generation.is_from(encoding) {
+          is_answer(result, encoding.corpus.cards, distinct, ruled_out, needs, limit)
+            and are_counted(result.terms, encoding.corpus.cards, distinct)
+        }
+      }
     }
   }
 
   // A term counts once, and the order that terms are given in can't change how a score is rounded.
-  distinct_terms = distinct(terms)
+  distinct_terms = each_once(terms)
   match_lists = find_each(generation, distinct_terms)
   all_hits = ranking.rank(generation.spans(), match_lists, needs)
   spec ranked = all_hits
@@ -91,23 +92,40 @@ pub fn run(
   results = Results {
     best: fetch(generation, hits.first_items(limit)),
     match_count: hits.size,
-    terms: List.filled_by(distinct_terms.size, at => Counted {
-      term: distinct_terms[at],
-      card_count: match_lists[at].size,
-    }),
+    terms: count_each(distinct_terms, match_lists),
   }
 
   prove every encoding: Encoding {
     if generation.is_from(encoding) {
-      is_answer(results, encoding.corpus.cards, terms, ruled_out, needs, limit)
+      is_answer(results, encoding.corpus.cards, distinct_terms, ruled_out, needs, limit)
     }
   } by {
+    prove every number, card in encoding.corpus.cards {
+      hits.any(hit => hit.card == number) == is_wanted(card, distinct_terms, ruled_out, needs)
+    }
+
+    prove every hit in hits {
+      hit.card < encoding.corpus.cards.size
+        and identical(
+          hit.score,
+          bm25(encoding.corpus.cards[hit.card], encoding.corpus.cards, distinct_terms),
+        )
+    }
+
     best_hits_are_the_answer(
-      results, ranked, hits, encoding.corpus.cards, terms, distinct_terms, ruled_out, needs, limit,
+      results, hits, encoding.corpus.cards, distinct_terms, ruled_out, needs, limit,
     )
   }
 
   results
+}
+
+fn count_each(terms: [Term], match_lists: [List<Matches>]) -> List<Counted> {
+  claim every cards: List<Card> {
+    if ranking.are_matches(match_lists, cards, terms) { are_counted(result, cards, terms) }
+  }
+
+  List.filled_by(terms.size, at => Counted { term: terms[at], card_count: match_lists[at].size })
 }
 
 fn find_each(generation: Generation, terms: [Term]) -> List<List<Matches>> {

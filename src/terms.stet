@@ -22,23 +22,34 @@ pub table Scope | label: Str {
 
 pub data Term { phrase: Phrase, scope: Scope }
 
-// Each term once, and in an order that doesn't depend on the one that they were given in.
-pub fn distinct(terms: [Term]) -> List<Term> {
-  claim result == each_once(terms)
-
-  var sorted = terms.sorted_by(term => (term.phrase[..], Int(term.scope)))
-  sorted.dedup()
-  sorted
+// `distinct` has each of `terms` once, in an order that doesn't depend on the one they were given
+// in.
+pub spec fn is_each_once(distinct: [Term], terms: [Term]) -> Bool {
+  distinct.strictly_sorted((a, b) => a.is_before(b))
+    and every term in terms { distinct.has(term) }
+    and every term in distinct { terms.has(term) }
 }
 
-pub spec fn each_once(terms: [Term]) -> [Term] {
-  claim every term in terms { result.has(term) }
-  claim every term in result { terms.has(term) }
-  claim every later in 0..result.size {
-    every earlier in 0..later { result[earlier] != result[later] }
+pub fn each_once(terms: [Term]) -> List<Term> {
+  claim is_each_once(result, terms)
+
+  var distinct = Set.of(terms).keys()
+  prove is_strict_weak_order(distinct, (a, b) => a.is_before(b))
+  distinct.sort_with((a, b) => a.is_before(b))
+  prove distinct.sorted((a, b) => a.is_before(b))
+  prove every later in 0..distinct.size {
+    every earlier in 0..later { distinct[earlier] != distinct[later] }
   }
 
-  terms.sorted_by(term => (term.phrase[..], Int(term.scope))).deduped()
+  prove every a in distinct {
+    every b in distinct { a == b or a.is_before(b) or b.is_before(a) }
+  }
+
+  distinct
+}
+
+fn Term.is_before(self, other: Term) -> Bool {
+  if @phrase == other.phrase { Int(@scope) < Int(other.scope) } else { @phrase < other.phrase }
 }
 
 pub table Problem | message: Str {

@@ -9,35 +9,27 @@ spec fn are_fetched(found: [Found], hits: [Hit], cards: [Card]) -> Bool {
 
 proof fn best_hits_are_the_answer(
   results: Results,
-  ranked: [Hit],
   hits: [Hit],
   cards: [Card],
   terms: [Term],
-  distinct_terms: [Term],
   ruled_out: [Term],
   needs: Needs,
   limit: Int,
 ) {
   require cards.strictly_sorted((a, b) => a.id < b.id), limit >= 0
-  require distinct_terms == each_once(terms)
-  require every term in terms { distinct_terms.has(term) },
-    every term in distinct_terms { terms.has(term) }
-  require ranking.is_best_first(hits), ranking.has_every_match(ranked, cards, distinct_terms, needs)
-  require every hit in hits { ranked.any(each => identical(each, hit)) }
+  require ranking.is_best_first(hits)
+  require every hit in hits {
+    hit.card < cards.size and identical(hit.score, bm25(cards[hit.card], cards, terms))
+  }
+
   require every number, card in cards {
-    hits.any(hit => hit.card == number)
-      == (ranked.any(hit => hit.card == number)
-        and ruled_out.all(term => corpus.times_in(card, term) == 0))
+    hits.any(hit => hit.card == number) == is_wanted(card, terms, ruled_out, needs)
   }
 
   require results.match_count == hits.size
   require are_fetched(results.best, hits[..min(limit, hits.size)], cards)
 
   claim is_answer(results, cards, terms, ruled_out, needs, limit)
-
-  prove every card in cards {
-    is_match(card, terms, needs) == is_match(card, distinct_terms, needs)
-  }
 
   count_hits(hits, cards, terms, ruled_out, needs, cards.size)
   prove every number, card in cards {
