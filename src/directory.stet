@@ -90,23 +90,8 @@ pub fn Directory.starting_with(self, reader: blocks.Reader, prefix: Str) -> List
 
     is_too_early = @pages.get(number + 1) is some(next) and next.key <= prefix
     is_too_late = page.key > prefix and not page.key.starts_with(prefix)
-    if is_too_early or is_too_late {
-      prove every contents: List<u8>, written: List<Entry> {
-        if @lists(written, contents) {
-          every at in number * page_size..min((number + 1) * page_size, written.size) {
-            not written[at].key.starts_with(prefix)
-          }
-        }
-      } by {
-        prove every at in number * page_size..min((number + 1) * page_size, written.size) {
-          not written[at].key.starts_with(prefix)
-        } by {
-          keys_lie_together(prefix, page.key, written[at].key)
-        }
-      }
-
-      continue
-    }
+    proof skipped_page_has_none(self, number, prefix)
+    if is_too_early or is_too_late { continue }
 
     found.append(
       reader.get<Page>(page.location).entries.filter(entry => entry.key.starts_with(prefix))

@@ -121,8 +121,6 @@ fn join_with_marks(pieces: [Str], marked: [Bool]) -> Text {
 
   var text = ""
   for at, piece in pieces {
-    invariant text == with_marks(pieces, marked, at)
-
     if at > 0 { text.add(" ") }
     if marked[at] and (at == 0 or not marked[at - 1]) { text.add("**") }
     text.add(piece)

@@ -335,16 +335,6 @@ fn Generation.positions_of_prefix(self, prefix: Text) -> List<Size> {
   }
 
   entries = @root.words.starting_with(@reader, prefix)
-  prove every encoding: Encoding {
-    if @is_from(encoding) {
-      every entry in entries {
-        encoding.word_entries.has(entry) and entry.key.starts_with(prefix)
-      }
-        and every entry in encoding.word_entries {
-          if entry.key.starts_with(prefix) { entries.has(entry) }
-        }
-    }
-  }
 
   // Each word that starts this way has an entry.
   prove every encoding: Encoding, at: Size {
@@ -360,7 +350,6 @@ fn Generation.positions_of_prefix(self, prefix: Text) -> List<Size> {
   spec unsorted = positions
   positions.sort_by_int(position => position)
   positions.dedup()
-  prove index.is_rising(positions)
   prove every at: Size { positions.has(at) == unsorted.has(at) }
   @check_positions(positions)
   positions

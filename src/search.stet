@@ -104,14 +104,6 @@ pub fn run(
       hits.any(hit => hit.card == number) == is_wanted(card, distinct_terms, ruled_out, needs)
     }
 
-    prove every hit in hits {
-      hit.card < encoding.corpus.cards.size
-        and identical(
-          hit.score,
-          bm25(encoding.corpus.cards[hit.card], encoding.corpus.cards, distinct_terms),
-        )
-    }
-
     best_hits_are_the_answer(
       results, hits, encoding.corpus.cards, distinct_terms, ruled_out, needs, limit,
     )

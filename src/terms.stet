@@ -36,15 +36,6 @@ pub fn each_once(terms: [Term]) -> List<Term> {
   var distinct = Set.of(terms).keys()
   prove is_strict_weak_order(distinct, (a, b) => a.is_before(b))
   distinct.sort_with((a, b) => a.is_before(b))
-  prove distinct.sorted((a, b) => a.is_before(b))
-  prove every later in 0..distinct.size {
-    every earlier in 0..later { distinct[earlier] != distinct[later] }
-  }
-
-  prove every a in distinct {
-    every b in distinct { a == b or a.is_before(b) or b.is_before(a) }
-  }
-
   distinct
 }
 

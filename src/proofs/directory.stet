@@ -7,15 +7,21 @@ proof fn keys_lie_together(prefix: [u8], earlier: [u8], key: [u8]) {
     not key.less(prefix)
       and (not prefix.less(earlier) or key.less(earlier) or earlier.starts_with(prefix))
   }
+}
 
-  if key.starts_with(prefix) {
-    less_past(key, prefix, prefix.size)
-    spec shared = min(prefix.size, earlier.size)
-    if earlier[..shared] == prefix[..shared] {
-      less_past(prefix, earlier, shared)
-    } else {
-      less_before(prefix, earlier, shared)
-      less_before(key, earlier, shared)
+proof fn skipped_page_has_none(directory: Directory, number: Int, prefix: Str) {
+  require 0 <= number < directory.pages.size
+
+  spec first = directory.pages[number].key
+  claim every contents: List<u8>, written: List<Entry>, at: Size {
+    if directory.lists(written, contents)
+        and at < written.size
+        and number * page_size <= at < (number + 1) * page_size
+        and written[at].key.starts_with(prefix) {
+      not (directory.pages.get(number + 1) is some(next) and next.key <= prefix)
+        and (first <= prefix or first.starts_with(prefix))
     }
+  } by {
+    keys_lie_together(prefix, first, written[at].key)
   }
 }
