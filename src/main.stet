@@ -25,7 +25,11 @@ claim before store.publish(_, steps) {
 // Keeps debate evidence cards in the folder STORE, and searches them.
 type Command =
   | change(store: cli.File, file: cli.File?)  // make and publish the changes in FILE or the input
-  | search(store: cli.File, terms: Terms, Search)  // rank the cards that have a word or a phrase
+  // rank the cards that have a word or a phrase, as in:
+  // 'nuclear war' 'econom* declin*'  (a word that ends in * has any ending)
+  // 'summary:nuclear war*' 'citation:kroenig' 'passage:bomb'  (in one part)
+  // war --not 'citation:waltz*' --context  (rule out, and show why)
+  | search(store: cli.File, terms: Terms, Search)
   | show(store: cli.File, id: Text)  // print a card
   | export(store: cli.File, Export)  // print every card, as changes that fill a new store
   | status(store: cli.File)  // describe the published generation

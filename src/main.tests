@@ -546,3 +546,17 @@ test "a term's rarity for an excerpt counts the cards that are ruled out, and ev
       == "   > ...{" x".repeat(8)} **ice**"
   })
 }
+
+test "the help shows the forms of a term, quoted for a shell" with scenarios {
+  on_empty_machine(() => {
+    help = run_command(each("--help", "search --help")).stdout
+    for form in [
+      "'econom* declin*'",
+      "'citation:kroenig'",
+      "--not 'citation:waltz*'",
+      "--context",
+    ] {
+      expect help.contains(form)
+    }
+  })
+}
