@@ -113,6 +113,11 @@ fn expect_model_results(cards: Map<Id, Card>, query: Query, needs_all: Bool, lim
     if expected[lines[at - 1]] == expected[lines[at]] { expect lines[at - 1] < lines[at] }
   }
 
+  with_context = search("s", query, needs_all, " --context").stdout.lines().map(line => copy line)
+  expect with_context.count(line => line.starts_with("   > ")) == lines.size
+  expect with_context.filter(line => not line.starts_with("   > ")).join("\n") + "\n"
+    == result.stdout
+
   shown = min(limit, lines.size)
   best = result.stdout.lines()[..3 * shown].map(line => "{line}\n").join("")
   expect search("s", query, needs_all, " --limit {limit}")
