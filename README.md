@@ -48,6 +48,38 @@ Each argument is a term, and one with several words is a phrase. A card matches 
 citation or passage has any of the terms, or with `--all`, if the card has every one. The ten best
 are shown, or `--limit N`. Scores are BM25 (k1 = 1.2, b = 0.75).
 
+These forms combine freely. Quote a term that has a `*` or a space, so that the shell leaves it alone.
+
+    cards search evidence 'tariff*' 'coast* cit*'           # any word that begins that way
+    cards search evidence 'citation:okafor' 'summary:warm*' # only in that part of a card
+    cards search evidence sea --not 'passage:tariff*'       # leave out the cards that have a term
+
+- A `*` goes at the end of a word, and anywhere else it's refused. In a card, it's punctuation.
+- The labels are `summary:`, `citation:` and `passage:`, in any case, at the start of a term. Other
+  colons are punctuation.
+- Each term is scored as one, by its matches in the card and by how many cards it matches. A card's
+  length is the whole card's. Terms with the same part, words and stars count once, so `war`, `war*`
+  and `summary:war` are three.
+- `--not` may be repeated, and needs another term to search for. The cards that it leaves out aren't in
+  the limit or the number of matches, but they still count in the statistics, so no score changes.
+
+`--context` shows why each card matched:
+
+    $ cards search evidence 'ris*' 'citation:okafor' --context
+    1. seas (score 1.3711)
+       Warming floods coastal cities
+       Okafor, Coastal Review, 2024
+       > Sea level is **rising** faster than at any time on record.
+    1 of 1 match
+
+The excerpt is whole pieces of the passage, which are what lies between its spaces, tabs and line
+breaks. Of the terms that match in the passage, it takes the one that matches the fewest cards, and
+shows its first match with up to 8 pieces on each side. A tie goes to the earliest match, and then to
+the one with most words. With no match in the passage, it's the first 16 pieces. `**` marks the pieces
+that any match covers, and `...` shows where the passage was cut.
+
+## Other commands
+
     cards show evidence seas                   # print a card
     cards status evidence                      # the generation's number and size
     cards check evidence                       # read every byte, and compare with a fresh index
@@ -76,12 +108,13 @@ The limits:
 
 ## A store from an earlier version
 
-There's no need to export before you upgrade. `show`, `export` and `edit` work on an old store, and
-its next publish brings it up to date, even one with no changes:
+That's any store that was last published before a search could name a part. There's no need to export
+before you upgrade. `show`, `export`, a rescue and `edit` work on an old store, and its next publish
+brings it up to date, even one with no changes:
 
     echo publish | cards edit evidence
 
-Until then, `search`, `status` and `check` say so and exit with 1. Afterwards, the earlier version
+Until then, `search`, `status` and `check` say so and exit with 1. Afterwards, earlier versions
 can't read it.
 
 ## Rescuing a damaged store
@@ -104,22 +137,29 @@ exits with 3 if any card was lost, and else with 0, even if the words' positions
 
 ## How it's stored
 
-A store has one file, `generation`, with the cards and each word's positions in checksummed blocks. A
-publish takes a lock, indexes the remaining cards afresh, writes and syncs a new file, and renames it
-over the old one. A search takes no lock, and reads only the blocks that it needs.
+A store has one file, `generation`, with the cards, where their parts start and each word's positions
+in checksummed blocks. A publish takes a lock, indexes the remaining cards afresh, writes and syncs a
+new file, and renames it over the old one. A search takes no lock, and reads only the blocks that it
+needs.
 
 So a publish costs as much as the whole collection, however small the change. With 100,000 cards of
 200 words, it takes about 3 s and 600 MB of memory, and the file is 200 MB. A search of those takes
-3 ms for a rare word, and 50 ms for the commonest ones.
+3 ms for a rare word, and 50 ms for the commonest ones. With 30,000 cards of 600 words, a star that
+fits a tenth of the text takes under 0.1 s, or 0.3 s if no two of its words are the same.
 
 ## What's proved
 
-- **A search** gives just the cards that match: those with any term, or with `--all`, every term. A
-  card has a term if its words are adjacent and in order anywhere in one field, however long. The
-  number of matches is exact, no card comes twice or after one with a lower score, equal scores are
-  in order of id, and the limit cuts off only the worst.
+- **A search** gives just the cards that match: those with any term, or with `--all`, every term, and
+  with no `--not` term. A card has a term if its words are adjacent and in order anywhere in one part,
+  however long, and in the named part if there's a label. A star stands for every word that begins
+  that way. The number of matches is exact, no card comes twice or after one with a lower score, equal
+  scores are in order of id, and the limit cuts off only the worst.
 - **A score** is BM25 of the published cards' text alone, so a deleted or replaced card is in no count
-  or length. The sorted list of cards is the same for the same cards, whatever came before.
+  or length. The sorted list of cards is the same for the same cards, whatever came before. Each term
+  counts once, and `--not` has no part in a score or in the order.
+- **An excerpt** is one unbroken stretch of its passage's pieces, as written. Nothing is added but
+  single spaces, `**` around runs of pieces, and `...` at just the ends that were cut. Which stretch
+  it is, and which pieces are marked, is only tested.
 - **A change** does what it says to its own card, and nothing to any other. It's refused just when it
   adds an id that's taken, or replaces or deletes one that isn't there.
 - **A publish** saves the generation that it read, with all of its changes made in order, and the next
@@ -127,7 +167,7 @@ So a publish costs as much as the whole collection, however small the change. Wi
   one file, and none if a change was refused, and succeeds only after a durable save. Nothing else
   changes a file, apart from removing a killed publish's leftovers.
 - **An upgrade** is such a publish. It needs only the old file's cards to be whole, and indexes them
-  afresh. No search, status or check uses the index of a file that has the old format's mark.
+  afresh. No search, status or check uses the index of a file that has an old format's mark.
 - **A rescue** finds only cards that were published, unaltered. Each card that it leaves out is on its
   list of losses, by id or by its part of the list of cards. Unless the disk fails a read, that only
   happens if the card or that part fails its checksum. It succeeds only if there are no losses.
@@ -135,14 +175,15 @@ So a publish costs as much as the whole collection, however small the change. Wi
 - **Only a `publish` line** leads to a publish, which gets just the changes that the reader handed over
   for that line. That those are the ones that the coach wrote is only tested.
 - **The file** has every card and the whole index. Reading gives back the card with an id, all the
-  cards, and each word's positions, as they were written.
+  cards, where their parts start and each word's positions, as they were written.
 - **ASCII text** splits into its runs of letters and digits, in lower case.
 
 Where those proofs stop:
 - They run from a list of changes to the bytes that are saved, and from a file and a list of terms to
-  the results. Reading cards and the command line, and what's printed, are outside them.
+  the results. Reading cards and the command line, and what's printed, are outside them. That
+  includes reading a term's label and stars, and printing an excerpt under its own card.
 - What's said of reading, searching and the generation that a publish builds on supposes that the file
-  reads as its writer left it. It says nothing of a damaged file. That the earlier version laid its
+  reads as its writer left it. It says nothing of a damaged file. That earlier versions laid their
   cards out as this one does is only tested.
 - What's said of a rescue supposes that the table of contents is whole, and that no damage gets past a
   checksum (CRC-32C). That an undamaged block passes its checksum is only tested.
@@ -161,6 +202,8 @@ Where those proofs stop:
   the save is done.
 - Whole commands, from the input to what's printed. After random histories, results, ties and limits
   are compared with a model that has no index, and the file is compared with a fresh store's.
+- That `--context` only adds its lines. Excerpts of random passages are compared with a model.
+- Which terms are refused, with a star beside each Unicode character.
 - That rare words and repeated matches count for more.
 - Stores from earlier builds, which are in src/golden: what each command does with them, that an
   upgrade gives a fresh store's file, and failures at each file operation of one. A checksum pins how
