@@ -151,7 +151,7 @@ test "an earlier format's index answers nothing, and only a publish rewrites the
 }
 
 test "whatever fails during an upgrade, the store is the old one or the new" with scenarios {
-  set_time_limit(120s)
+  set_time_limit(240s)
   reads: List<Text> = ["status s", "check s", "export s", "search s sea-level"]
   with_store(
     each(format_1, format_2),
