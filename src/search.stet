@@ -87,7 +87,6 @@ pub fn run(
   distinct_terms = each_once(terms)
   match_lists = find_each(generation, distinct_terms)
   all_hits = ranking.rank(generation.spans(), match_lists, needs)
-  spec ranked = all_hits
   hits = without(all_hits, find_each(generation, ruled_out))
   results = Results {
     best: fetch(generation, hits.first_items(limit)),
