@@ -1,7 +1,9 @@
 # Notes
 
 ## Open questions about the spec
-None.
+- Should filler inside a phrase be ignored? The ticket on filler doesn't mention phrases. For now a
+  phrase keeps every word, even `"to be"`, since SPEC.md and rule 4 need its words adjacent and in
+  order. So `"risk of war"` finds just that, and not "risk war" or "risk in war".
 
 ## Rules that must always hold
 1. After a kill or a power cut at any moment, I get the last published generation, whole, with no
@@ -22,6 +24,8 @@ None.
 9. An excerpt never misquotes. Apart from its marks and spacing, it's one unbroken stretch of that
    card's passage as written, and it shows where it was cut.
 10. `--context` and `--not` never change a score, or the order of the remaining cards.
+11. When I type a sentence as separate terms, I get the same cards, scores, order and excerpts as if I
+    had left its filler out, unless it's all filler. No other term is ever ignored.
 
 ## Other rules that a user would notice
 - An id is made of ASCII letters, digits, `.`, `_` and `-`, and doesn't start with `-`. Its case counts,
@@ -41,8 +45,8 @@ None.
 - No old generation is kept. A file that a killed publish left is removed by the next command that
   reads the store or publishes to it.
 - A word is a run of letters and digits, so `China's` is `china` and `s`, and `cap-and-trade` is a
-  phrase. Nothing is stemmed or left out. Text without spaces, such as Chinese, splits only at
-  punctuation.
+  phrase. Nothing is stemmed, or left out of a card. Text without spaces, such as Chinese, splits only
+  at punctuation.
 - A phrase may span punctuation and a passage's lines, but not two parts of a card. Matches that
   overlap each count.
 - A `*` is judged after the spellings are applied. So `½*` and `ŀ*` are refused, as `1/2 *` and `l·*`
