@@ -7,6 +7,7 @@ import system
 import ./blocks
 import ./cards
 import ./excerpt
+import ./filler
 import ./generation
 import ./ranking
 import ./script
@@ -71,7 +72,7 @@ fn edit_store(folder: Path, input: Path?) {
 }
 
 fn print_search(folder: Path, texts: [Text], options: Search) {
-  wanted = texts.map(text => terms.parse(text))
+  wanted = filler.drop_from(texts.map(text => terms.parse(text)))
   ruled_out = options.ruled_out.map(text => terms.parse(text))
   needs: ranking.Needs = if options.all { :every_term } else { :any_term }
   results = search.run(store.open_indexed(folder), wanted, ruled_out, needs, options.limit)
