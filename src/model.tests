@@ -5,7 +5,7 @@ import ./main as program
 
 // With so few, changes often name the same card, and phrases often match.
 type Id = a | b | c | d
-type Word = ice | sea | seas | war
+type Word = ice | sea | seas | war | the
 type Words = List<Word> where 1 <= it.size <= 6
 type Phrase = List<Typed> where 1 <= it.size <= 3
 
@@ -15,6 +15,9 @@ table Typed | text: Str | words: List<Word> {
   sea       | "sea"     | [:sea]
   seas      | "seas"    | [:seas]
   war       | "war"     | [:war]
+  the       | "the"     | [:the]
+  of        | "of"      | []
+  the_star  | "the*"    | [:the]
   sea_star  | "sea*"    | [:sea, :seas]
   s_star    | "s*"      | [:sea, :seas]
   seas_star | "seas*"   | [:seas]
@@ -65,6 +68,12 @@ fn Term.typed(self) -> Text {
   label + @phrase.map(word => word.text).join("-")
 }
 
+// Filler is ignored, unless that would leave nothing to look for.
+fn Query.without_filler(self) -> Query {
+  meant = @terms.filter(term => term.typed() is not "the" | "of")
+  Query { ..self, terms: Terms.of(meant) else @terms }
+}
+
 fn score(card: Card, all_cards: [Card], term: Term) -> F64 {
   total = F64(all_cards.size)
   having = F64(all_cards.count(other => other.count(term) > 0))
@@ -76,7 +85,7 @@ fn score(card: Card, all_cards: [Card], term: Term) -> F64 {
 
 // The line that a search should print for each card, without its place.
 fn expected_lines(cards: Map<Id, Card>, query: Query, needs_all: Bool) -> Map<Text, F64> {
-  terms = Set.of(query.terms).keys()
+  terms = Set.of(query.without_filler().terms).keys()
   var lines = Map<Text, F64>()
   for id, card in cards {
     matched = terms.count(term => card.count(term) > 0)
@@ -117,6 +126,9 @@ fn expect_model_results(cards: Map<Id, Card>, query: Query, needs_all: Bool, lim
   expect with_context.count(line => line.starts_with("   > ")) == lines.size
   expect with_context.filter(line => not line.starts_with("   > ")).join("\n") + "\n"
     == result.stdout
+
+  expect search("s", query.without_filler(), needs_all, " --context").stdout
+    == with_context.join("\n") + "\n"
 
   shown = min(limit, lines.size)
   best = result.stdout.lines()[..3 * shown].map(line => "{line}\n").join("")
