@@ -78,6 +78,21 @@ shows its first match with up to 8 pieces on each side. A tie goes to the earlie
 the one with most words. With no match in the passage, it's the first 16 pieces. `**` marks the pieces
 that any match covers, and `...` shows where the passage was cut.
 
+## Filler words
+
+A search ignores these twenty words, so `cards search evidence the risk of a war` prints just what
+`risk war` does:
+
+    a an and are as at be by for from in is of on or that the to was with
+
+An ignored word doesn't make a card match, adds nothing to a score, isn't needed by `--all`, and is
+neither marked nor used to choose an excerpt. Case, spellings and punctuation work as ever, so `The`
+and `of,` are filler too. Cards keep all of their words, and a search still looks for one of these:
+- in a phrase, so `"risk of war"` finds just those three words in a row. Type a sentence without quotes.
+- with a star or a label, as in `'the*'` and `summary:the`
+- after `--not`
+- if every term is filler, apart from any `--not` terms
+
 ## Other commands
 
     cards show evidence seas                   # print a card

@@ -30,6 +30,7 @@ type Command =
   // 'nuclear war' 'econom* declin*'  (a word that ends in * has any ending)
   // 'summary:nuclear war*' 'citation:kroenig' 'passage:bomb'  (in one part)
   // war --not 'citation:waltz*' --context  (rule out, and show why)
+  // the risk of a war  (filler such as the, of and a is ignored, but not in a phrase)
   | search(store: cli.File, terms: Terms, Search)
   | show(store: cli.File, id: Text)  // print a card
   | export(store: cli.File, Export)  // print every card, as changes that fill a new store
