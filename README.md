@@ -88,7 +88,7 @@ A search ignores these twenty words, so `cards search evidence the risk of a war
 An ignored word doesn't make a card match, adds nothing to a score, isn't needed by `--all`, and is
 neither marked nor used to choose an excerpt. Case, spellings and punctuation work as ever, so `The`
 and `of,` are filler too. Cards keep all of their words, and a search still looks for one of these:
-- in a phrase, so `"risk of war"` finds just those three words in a row. Type a sentence without quotes.
+- in a phrase, so `"risk of war"` in quotes finds just those three words in a row
 - with a star or a label, as in `'the*'` and `summary:the`
 - after `--not`
 - if every term is filler, apart from any `--not` terms
@@ -169,6 +169,10 @@ fits a tenth of the text takes under 0.1 s, or 0.3 s if no two of its words are 
   however long, and in the named part if there's a label. A star stands for every word that begins
   that way. The number of matches is exact, no card comes twice or after one with a lower score, equal
   scores are in order of id, and the limit cuts off only the worst.
+- **Filler** is dropped before that search, and nothing else is: never a phrase, or a word with a star
+  or a label. If every term is filler, none is dropped. Otherwise, two lists of terms that differ only
+  in their filler become the same list. Which twenty words are filler, and that `--not` terms are left
+  alone, is only tested.
 - **A score** is BM25 of the published cards' text alone, so a deleted or replaced card is in no count
   or length. The sorted list of cards is the same for the same cards, whatever came before. Each term
   counts once, and `--not` has no part in a score or in the order.
@@ -217,6 +221,7 @@ Where those proofs stop:
   the save is done.
 - Whole commands, from the input to what's printed. After random histories, results, ties and limits
   are compared with a model that has no index, and the file is compared with a fresh store's.
+- That a search prints the same with its filler as without, excerpts included.
 - That `--context` only adds its lines. Excerpts of random passages are compared with a model.
 - Which terms are refused, with a star beside each Unicode character.
 - That rare words and repeated matches count for more.

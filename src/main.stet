@@ -73,6 +73,8 @@ fn edit_store(folder: Path, input: Path?) {
 }
 
 fn print_search(folder: Path, texts: [Text], options: Search) {
+  claim before search.run(_, looked_for, _, _, _) { last filler.drop_from returned looked_for }
+
   wanted = filler.drop_from(texts.map(text => terms.parse(text)))
   ruled_out = options.ruled_out.map(text => terms.parse(text))
   needs: ranking.Needs = if options.all { :every_term } else { :any_term }
