@@ -169,48 +169,48 @@ fits a tenth of the text takes under 0.1 s, or 0.3 s if no two of its words are 
   however long, and in the named part if there's a label. A star stands for every word that begins
   that way. The number of matches is exact, no card comes twice or after one with a lower score, equal
   scores are in order of id, and the limit cuts off only the worst.
-- **Filler** is dropped before that search, and nothing else is: never a phrase, or a word with a star
-  or a label. If every term is filler, none is dropped. Otherwise, two lists of terms that differ only
-  in their filler become the same list. Which twenty words are filler, and that `--not` terms are left
-  alone, is only tested.
-- **A score** is BM25 of the published cards' text alone, so a deleted or replaced card is in no count
-  or length. The sorted list of cards is the same for the same cards, whatever came before. Each term
-  counts once, and `--not` has no part in a score or in the order.
+- **Filler** makes no difference to what a search looks for, unless every term is filler, and then all
+  of them are kept. Nothing else is dropped: never a phrase, or a word with a star or a label. Which
+  twenty words are filler, and that `--not` terms are left alone, is only tested.
+- **A score** is BM25 of the published cards' text alone, so a deleted or replaced card has no effect
+  on it. Nor does the order in which cards were added. Each term counts once, and `--not` has no part
+  in a score or in the order of results.
 - **An excerpt** is one unbroken stretch of its passage's pieces, as written. Nothing is added but
   single spaces, `**` around runs of pieces, and `...` at just the ends that were cut. Which stretch
   it is, and which pieces are marked, is only tested.
 - **A change** does what it says to its own card, and nothing to any other. It's refused just when it
   adds an id that's taken, or replaces or deletes one that isn't there.
-- **A publish** saves the generation that it read, with all of its changes made in order, and the next
-  number. It starts from no cards only if the system says that the file is missing. It saves at most
-  one file, and none if a change was refused, and succeeds only after a durable save. Nothing else
-  changes a file, apart from removing a killed publish's leftovers.
-- **An upgrade** is such a publish. It needs only the old file's cards to be whole, and indexes them
-  afresh. No search, status or check uses the index of a file that has an old format's mark.
-- **A rescue** finds only cards that were published, unaltered. Each card that it leaves out is on its
-  list of losses, by id or by its part of the list of cards. Unless the disk fails a read, that only
-  happens if the card or that part fails its checksum. It succeeds only if there are no losses.
-  Printing the cards and the losses is only tested.
-- **Only a `publish` line** leads to a publish, which gets just the changes that the reader handed over
-  for that line. That those are the ones that the coach wrote is only tested.
-- **The file** has every card and the whole index. Reading gives back the card with an id, all the
-  cards, where their parts start and each word's positions, as they were written.
+- **A publish** makes all of its changes, in order, to the generation that it read, and saves the
+  result as one file with the next number. If a change is refused, it saves nothing. It starts from no
+  cards only if the store's file is missing, and succeeds only once the system says that the new file
+  is safely on the disk.
+- **Only a `publish` line** starts a publish, and nothing else changes a file, apart from removing what
+  a killed publish left behind.
+- **An upgrade** is a publish like any other. It keeps the old store's cards and indexes them afresh.
+  `search`, `status` and `check` never use an earlier version's index.
+- **A rescue** finds only cards that were published, unaltered. It records each card that it leaves out
+  as lost, by id or by its part of the list of cards. Unless the disk fails a read, a card is lost only
+  if it or that part fails its checksum. A rescue succeeds only if nothing is lost.
+- **The file** has every card and the whole index, and both read back as they were written.
 - **ASCII text** splits into its runs of letters and digits, in lower case.
 
 Where those proofs stop:
-- They run from a list of changes to the bytes that are saved, and from a file and a list of terms to
-  the results. Reading cards and the command line, and what's printed, are outside them. That
-  includes reading a term's label and stars, and printing an excerpt under its own card.
-- What's said of reading, searching and the generation that a publish builds on supposes that the file
-  reads as its writer left it. It says nothing of a damaged file. That earlier versions laid their
-  cards out as this one does is only tested.
-- What's said of a rescue supposes that the table of contents is whole, and that no damage gets past a
-  checksum (CRC-32C). That an undamaged block passes its checksum is only tested.
-- They're about commands that succeed, and don't show that a fair one does.
-- For text that isn't all ASCII, "its words" are whatever the splitter returns.
-- A score is what the formula gives in floats, with each term's part rounded to a multiple of 2^-40.
-  They don't show that it's a positive number, or that it grows with rarity and repeats. Two
-  scores that are equal on paper may round apart, and then they aren't a tie.
+- Surviving a kill or a power cut is only tested, and so are two coaches who publish at once. Both also
+  depend on the disk. On FAT or exFAT, a power cut during a publish can lose the store. On a network
+  drive, the lock may not keep out a coach on another machine.
+- Reading what you type and printing the answer are only tested. That includes a term's label and
+  stars, the options, and that a publish gets the changes as you wrote them. It also includes printing
+  an excerpt under its own card, and printing a rescue's cards and losses.
+- Apart from a rescue's, the proofs assume that what's read from the file is undamaged. That earlier
+  versions stored their cards as this one does is only tested.
+- A rescue's proof assumes that the table of contents is whole and was read correctly, and that no
+  damage gets past a checksum (CRC-32C). That undamaged data passes its checksum is only tested.
+- They say what a command does if it succeeds. That a valid command does succeed is only tested.
+- If a term or a part of a card has any character outside ASCII, even one curly quote, how it splits
+  into words is only tested. The rules above hold for the words that it's split into.
+- Scores are worked out in floating point, and each term's share is rounded to about 12 decimal places.
+  So two scores that are equal on paper may differ slightly, and then they aren't a tie. It isn't proved
+  that a score is positive, or that it grows with rarity and repeats.
 
 ## What's only tested
 
