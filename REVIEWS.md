@@ -55,3 +55,77 @@ Neither page mentions these:
 11. **Rules 1 and 2 depend on the disk.** I couldn't try this here. `stet doc io.save io.lock` says that
     on FAT or exFAT, as on many USB sticks, a power cut during the rename can lose both files. On NFS or
     SMB, a folder's lock may keep out only this machine, so one coach could undo another's publish.
+
+## 2027-01-07, at 1d874d7
+
+Two bugs, and both lose published cards without a word. Each needs something to happen while a publish
+is running, which is about 1 s with 30,000 cards and 4 s with 100,000. I looked where the review above
+didn't, and didn't try its bug or its gaps again.
+
+### What I tried, on the built program
+- A store that's renamed, swapped, or reached through a link that changes, during a publish or while one
+  waits for the lock. Also dangling links, hard-linked copies, file modes, and a user's own hidden files
+  in the folder.
+- 2,928 runs with a real error or signal injected at a system call, across every command. The store was
+  always the old or the new generation, byte for byte, and no run that exited with 0 printed a wrong answer.
+- A card for each Unicode character that's allowed, which exported unchanged. 20,000 cards with awkward
+  spacing, whose export made the same file again.
+- About 65 pairs of a passage and a search, in other scripts and as debaters edit quotations, and
+  mistyped options.
+- A store of 2.3 GB, which took 16 s and 5 GB of memory to publish. On 100,000 cards: a whole passage as
+  a phrase, 26 stars, 500 `--not` terms, and deleting them all, each in under 4 s. 200 terms with
+  `--context` on every card took 14 s.
+
+### Bugs
+Both use this, where `many old 30000` prints 30,000 cards and a `publish`. Each happened 5 times out of 5.
+
+    many() { awk -v p=$1 -v n=$2 'BEGIN { while (n--) { printf "add %s%d\nsummary: s\ncitation: c\n>", p, n
+      for (i = 0; i < 200; i++) printf " w%d", rand() * 50000; print "" }; print "publish" }'; }
+
+1. **If a store's path comes to mean another store during a publish, that other store is overwritten.**
+   - Input: one coach adds a card, while another archives the season and starts the next.
+
+         many old 30000 | cards edit s
+         many late 1 | cards edit s &
+         sleep 0.3; mv s archive; many new 500 | cards edit s
+         wait; cards show s new1
+
+   - Right answer: `new1` is shown. The late card goes into one of the two stores, or its publish fails.
+     Rule 2 says that a publish touches no other card, and doesn't undo another coach's.
+   - What it did: it printed "published generation 1: 500 cards" and then "published generation 2:
+     30,001 cards", and both exited with 0. `show` said "there's no card new1". All 500 new cards were
+     gone for good, and `s` had the archived cards and the late one. `check s` called it intact.
+   - It takes no second `edit`. With stores `a` and `b` and a link `cur` to `a`, run `ln -sfn b cur`
+     during `cards edit cur`. Every card of `b` is lost, and `a` doesn't get the change. Moving another
+     store into place with `mv` does the same.
+2. **Two coaches undo each other if one reaches the file through a link.** This layout is rarer.
+   - Input:
+
+         many old 30000 | cards edit team/2027
+         ln -s 2027/generation team/generation
+         many x 1 | cards edit team & many y 1 | cards edit team/2027
+         wait; cards status team
+
+   - Right answer: generation 3 with 30,002 cards, by rule 2. Or else the link is refused, as one that
+     leads out of its folder is.
+   - What it did: both printed "published generation 2: 30,001 cards". The store had 30,001 cards, so one
+     coach's card was lost.
+
+### Gaps for the owner to decide
+README.md or NOTES.md allows each of these. I saw each one, and each could hurt a user.
+1. **README.md's backup command can succeed and back up nothing.** If a card is damaged,
+   `cards export s | cards edit backup` prints the export's error, but the pipeline exits with 0 and
+   there's no `backup`, since an empty input succeeds. A script that goes by the exit code won't notice.
+2. **A word that a debater has edited in brackets isn't found.** `nuclear` misses "[N]uclear", and
+   `deters` misses "deter[s]". Both are usual in quoted evidence.
+3. **Abbreviations and numbers split at their punctuation.** `US` misses "U.S.", and the other way round.
+   `1000` misses "1,000". Worse, `1,000` finds "1,000,000", and the phrase "5 percent" finds "3.5 percent".
+4. **A passage's line that has lost its `>` is dropped in silence if it starts with `#`,** as
+   "#1 cause of war" does. The card is published without that line. Other stray text is refused.
+5. **A mistyped store's name starts a new store.** `cards edit evidnce` with only adds succeeds, and the
+   only sign is "generation 1" with a low count of cards.
+
+Neither page mentions this:
+
+6. **A term that isn't UTF-8 is searched for anyway.** `Muñoz` in Latin-1 gives "0 of 0 matches" though a
+   card cites Muñoz. `edit` refuses a line that isn't UTF-8.
