@@ -1,10 +1,5 @@
 # Notes
 
-## Open questions about the spec
-- Should filler inside a phrase be ignored? The ticket on filler doesn't mention phrases. For now a
-  phrase keeps every word, even `"to be"`, since SPEC.md and rule 4 need its words adjacent and in
-  order. So `"risk of war"` finds just that, and not "risk war" or "risk in war".
-
 ## Rules that must always hold
 1. After a kill or a power cut at any moment, I get the last published generation, whole, with no
    trace of unpublished changes.
@@ -26,6 +21,10 @@
 10. `--context` and `--not` never change a score, or the order of the remaining cards.
 11. When I type a sentence as separate terms, I get the same cards, scores, order and excerpts as if I
     had left its filler out, unless it's all filler. No other term is ever ignored.
+12. A publish never undoes another, or replaces one store's cards with another's, however paths and
+    links change while it runs.
+13. I get the same cards and scores whether a card or my search says "U.S." or "US", and "1,000" or
+    "1000".
 
 ## Other rules that a user would notice
 - An id is made of ASCII letters, digits, `.`, `_` and `-`, and doesn't start with `-`. Its case counts,
