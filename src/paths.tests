@@ -24,6 +24,8 @@ fn ids_in(store: Str) -> List<Text> {
     .filter_map(line => { line.strip_prefix("add ").map(id => copy id) })
 }
 
+fn all_files() -> Map<Text, List<u8>> { scenarios.main_host().edit_disk(disk => copy disk.files) }
+
 // More than a publish makes.
 const many_operations = 40
 
@@ -45,5 +47,35 @@ test "a new store survives a publish to the one that it took the place of" with 
     }) else return
 
     expect ids_in("s").has("new") and not ids_in("s").has("old")
+  })
+}
+
+test "a publish is refused, and changes nothing, if the store's file is a link" with scenarios {
+  target = each<Path>("2027/generation", "2027", "missing", "../outside/generation")
+  on_empty_machine(() => {
+    make_store("team/2027", "a")
+    make_store("outside", "b")
+    by_hand(() => file_details.make_symlink(target, "team/generation"))
+    before = all_files()
+
+    expect add_card("team", "late") == CommandResult {
+      exit_code: 3,
+      stderr: "cards: team/generation: it's a symbolic link, which isn't followed\n",
+    }
+
+    expect all_files() == before
+  })
+}
+
+test "a link to a whole store takes a publish, and a link to its file can be read" with scenarios {
+  on_empty_machine(() => {
+    make_store("team/2027", "a")
+    by_hand(() => {
+      file_details.make_symlink("team/2027", "current")
+      file_details.make_symlink("2027/generation", "team/generation")
+    })
+
+    make_store("current", "b")
+    expect ids_in(each("team/2027", "current", "team")) == ["a", "b"]
   })
 }
