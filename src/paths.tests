@@ -31,11 +31,15 @@ const many_operations = 40
 
 // Adds the card late to `store`. `meanwhile` runs just before that publish's `operation`th file
 // operation. Returns none if there weren't that many.
-fn publish_late(store: Str, operation: Int, meanwhile: concurrent fn()) -> CommandResult? {
+fn publish_late<T: Owned>(
+  store: Str,
+  operation: Int,
+  meanwhile: concurrent fn() -> T,
+) -> (CommandResult, T)? {
   (late, ran) =
     sim.pause_at_file_operation(operation, 1m, () => add_card(store, "late"), _ => meanwhile())
   if operation == many_operations { expect ran is none }
-  ran.map(_ => copy late)
+  (late, try ran)
 }
 
 test "a new store survives a publish to the one that it took the place of" with scenarios {
@@ -77,5 +81,98 @@ test "a link to a whole store takes a publish, and a link to its file can be rea
 
     make_store("current", "b")
     expect ids_in(each("team/2027", "current", "team")) == ["a", "b"]
+  })
+}
+
+// What a coach might do to the stores team/s and team/other, and to the link team/current.
+type Move =
+  | archive
+  | archive_and_start_again
+  | archive_and_publish_there
+  | remove_and_start_again
+  | swap_stores
+  | archive_team
+  | switch_link
+  | link_in_its_place
+  | archive_file
+  | swap_files
+  | link_file
+
+fn Move.make(self) {
+  by_hand(() => match self {
+    :archive | :archive_and_start_again | :archive_and_publish_there =>
+      io.rename("team/s", "archive/s")
+    :remove_and_start_again => io.remove_tree("team/s")
+    :swap_stores => expect io.swap("team/s", "team/other")
+    :archive_team => io.rename("team", "archive")
+    :switch_link => {
+      io.remove("team/current")
+      file_details.make_symlink("other", "team/current")
+    }
+    :link_in_its_place => {
+      io.rename("team/s", "archive/s")
+      file_details.make_symlink("other", "team/s")
+    }
+    :archive_file => io.rename("team/s/generation", "archive/generation")
+    :swap_files => expect io.swap("team/s/generation", "team/other/generation")
+    :link_file => {
+      io.rename("team/s/generation", "archive/generation")
+      io.rename("team/other", "team/s/other")
+      file_details.make_symlink("other/generation", "team/s/generation")
+    }
+  })
+
+  match self {
+    :archive_and_start_again | :remove_and_start_again | :archive_team =>
+      make_store("team/s", "new")
+    :archive_and_publish_there => make_store("archive/s", "new")
+    else => {}
+  }
+}
+
+// The cards of each store on the machine, by its folder.
+fn all_stores() -> Map<Text, List<Text>> {
+  folders = all_files().keys().filter_map(name => name.strip_suffix("/generation").map(f => copy f))
+  Map.of(folders, folder => (copy folder, ids_in(folder)))
+}
+
+fn without_late(stores: Map<Text, List<Text>>) -> Map<Text, List<Text>> {
+  var rest = copy stores
+  for _, edit ids in rest { ids.retain(id => id != "late") }
+  rest.retain((_, ids) => not ids.is_empty())
+  rest
+}
+
+// A publish has written its new file. No rename checks what it replaces, so it can't notice if the
+// store's file itself is moved at the last instant. A claim on `store.save` keeps that instant
+// short.
+fn is_about_to_rename() -> Bool {
+  all_files().any((name, contents) => name.contains("/.") and not contents.is_empty())
+}
+
+test "whatever is moved during a publish, its card joins one store or none, and no other moves"
+    with scenarios {
+  move = each(Move.all)
+  on_empty_machine(() => {
+    make_store("team/s", "a")
+    make_store("team/other", "b")
+    by_hand(() => {
+      io.make_folders("archive")
+      file_details.make_symlink("s", "team/current")
+    })
+
+    store = each("team/s", "team/current")
+    (late, some(moved)) = publish_late(store, each(1..=many_operations), () => {
+      if move is :archive_file | :swap_files | :link_file and is_about_to_rename() { return none }
+
+      move.make()
+      some(all_stores())
+    }) else return
+
+    expect without_late(all_stores()) == without_late(moved)
+    expect late.exit_code is 0 | 3
+    if move is not :remove_and_start_again {
+      expect all_stores().count((_, ids) => ids.has("late")) == Int(late.exit_code == 0)
+    }
   })
 }
