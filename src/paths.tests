@@ -84,6 +84,22 @@ test "a link to a whole store takes a publish, and a link to its file can be rea
   })
 }
 
+test "a publish takes any spelling of a store's path" with scenarios {
+  store = each("s/.", "s/", "s/./", "s/./.", "s//", "./s", "s/../s")
+  on_empty_machine(() => {
+    make_store("s", "a")
+    expect add_card(store, "b") == CommandResult { stdout: "published generation 2: 2 cards\n" }
+    expect ids_in("s") == ["a", "b"]
+  })
+}
+
+test "a first publish takes a path that ends in a dot" with scenarios {
+  on_empty_machine(() => {
+    make_store("s/.", "a")
+    expect ids_in("s") == ["a"]
+  })
+}
+
 // What a coach might do to the stores team/s and team/other, and to the link team/current.
 type Move =
   | archive
