@@ -157,7 +157,12 @@ in checksummed blocks. A publish takes a lock, indexes the remaining cards afres
 new file, and renames it over the old one. A search takes no lock, and reads only the blocks that it
 needs.
 
-So a publish costs as much as the whole collection, however small the change. With 100,000 cards of
+A publish stays with the folder that it opened, even if that's moved or a link to it is switched
+meanwhile. It exits with 3 and changes nothing if `generation` is a symbolic link, or if that file is
+moved or changed while it runs. It looks just before its rename, so a file that's moved into place
+by hand in the instant between the two is still overwritten. A link to a whole store works.
+
+A publish costs as much as the whole collection, however small the change. With 100,000 cards of
 200 words, it takes about 3 s and 600 MB of memory, and the file is 200 MB. A search of those takes
 3 ms for a rare word, and 50 ms for the commonest ones. With 30,000 cards of 600 words, a star that
 fits a tenth of the text takes under 0.1 s, or 0.3 s if no two of its words are the same.
@@ -183,7 +188,8 @@ fits a tenth of the text takes under 0.1 s, or 0.3 s if no two of its words are 
 - **A publish** makes all of its changes, in order, to the generation that it read, and saves the
   result as one file with the next number. If a change is refused, it saves nothing. It starts from no
   cards only if the store's file is missing, and succeeds only once the system says that the new file
-  is safely on the disk.
+  is safely on the disk. It reads and saves through one open folder, and only renames once it has seen
+  that the store's file is still the one that it read.
 - **Only a `publish` line** starts a publish, and nothing else changes a file, apart from removing what
   a killed publish left behind.
 - **An upgrade** is a publish like any other. It keeps the old store's cards and indexes them afresh.
@@ -219,6 +225,8 @@ Where those proofs stop:
 - That a power cut can't undo a generation that `status` or `check` has named.
 - Two coaches who publish at once, and a search during a publish. That includes holding the lock until
   the save is done.
+- Folders, links and files that are moved at each file operation of a publish, and that a `generation`
+  that's a link is refused.
 - Whole commands, from the input to what's printed. After random histories, results, ties and limits
   are compared with a model that has no index, and the file is compared with a fresh store's.
 - That a search prints the same with its filler as without, excerpts included.

@@ -189,6 +189,8 @@ fn run_and_report() -> u8 {
         how = "echo publish | cards edit STORE"
         report(1, "the store is from an earlier version. To bring it up to date, run: {how}")
       }
+      store.FileChanged(_) =>
+        report(3, "nothing was published, since the generation file was moved or changed meanwhile")
       store.NotConfirmed(e) => {
         report(3, "generation {e.number} may not have been published: {e.cause.unquoted()}")
       }
