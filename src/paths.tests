@@ -100,6 +100,23 @@ test "a first publish takes a path that ends in a dot" with scenarios {
   })
 }
 
+// Of folders and links too.
+fn all_names() -> List<Text> {
+  scenarios.main_host().run_function(() => {
+    entries = io.walk(".", _ => true) catch e { panic("{e}") }
+    entries.map(entry => copy entry.name)
+  })
+}
+
+test "a refused first publish leaves no folder" with scenarios {
+  on_empty_machine(() => {
+    before = all_names()
+    expect run_command("edit new", input: "delete x\npublish\n")
+      == CommandResult { exit_code: 1, stderr: "cards: line 1: there's no card x\n" }
+    expect all_names() == before
+  })
+}
+
 // What a coach might do to the stores team/s and team/other, and to the link team/current.
 type Move =
   | archive
