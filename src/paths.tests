@@ -2,7 +2,7 @@
 import file_details
 import io
 import sim
-import server/scenarios { CommandResult, run_command }
+import server/scenarios { CommandResult, check_concurrent, run_command }
 import ./main as program
 
 fn on_empty_machine(scene: fn()) { scenarios.run(program.main, autostart: false, scene) }
@@ -114,6 +114,50 @@ test "a refused first publish leaves no folder" with scenarios {
     expect run_command("edit new", input: "delete x\npublish\n")
       == CommandResult { exit_code: 1, stderr: "cards: line 1: there's no card x\n" }
     expect all_names() == before
+  })
+}
+
+table Change  | lines: Str {
+  add_a       | "add a\nsummary: s\ncitation: c\n> p\n"
+  add_b       | "add b\nsummary: s\ncitation: c\n> p\n"
+  replace_a   | "replace a\nsummary: s\ncitation: c\n> q\n"
+  delete_a    | "delete a\n"
+  delete_b    | "delete b\n"
+  half_a_card | "add c\nsummary: s\n"
+}
+
+type Changes = List<Change> where it.size <= 4
+
+test "wherever a store is, an edit either publishes or leaves every file and folder as it was" (
+  changes: Changes,
+) with scenarios {
+  input = changes.map(change => change.lines).join("") + "publish\n"
+  on_empty_machine(() => {
+    make_store("s", "a")
+    by_hand(() => io.make_folders("empty"))
+    for store in ["s", "s/new", "new/.", "several/new/folders", "empty/new", "empty"] {
+      before = (all_names(), all_files())
+      result = run_command("edit {store}", input: input)
+      if result.exit_code == 0 {
+        expect run_command("check {store}").exit_code == 0
+      } else {
+        expect result.exit_code == 1 and (all_names(), all_files()) == before
+      }
+    }
+  })
+}
+
+test "a refused first publish doesn't get in the way of another coach's" with scenarios {
+  (refused, accepted) = ("delete b\npublish\n", "{Change.add_a.lines}publish\n")
+  (first, second) = each((refused[..], accepted[..]), (accepted[..], refused[..]))
+  on_empty_machine(() => {
+    check_concurrent(
+      "edit s",
+      "edit s",
+      reads: ["export s"],
+      first_input: first,
+      second_input: second,
+    )
   })
 }
 
