@@ -5,8 +5,8 @@ with `stet build -o tmp/cards`, and put `tmp/cards` on your PATH.
 
 ## Adding cards
 
-A collection lives in a folder, called a store, which the first publish creates. `cards edit` reads
-changes from a file or from standard input:
+A collection lives in a folder, called a store, which the first publish creates, unless it's
+refused. `cards edit` reads changes from a file or from standard input:
 
     cards edit evidence <<'END'
     add seas
@@ -238,6 +238,7 @@ Where those proofs stop:
   each Unicode character is split and folded.
 - Splitting text that isn't ASCII: which characters end a word and the spellings above, for all of
   Unicode, and samples of case and accents. Phrases in random spellings are compared with a model.
+- That a refused publish leaves no new folder.
 - Reading changes, and `export`, `status` and `check`.
 - Damage. Tests damage each byte of a file in turn, and then read it, check it, publish on it and
   rescue it.

@@ -148,6 +148,7 @@ spec fn follows_latest(number: Int, cards: [Card], folder: io.Folder, steps: [St
 pub fn publish(path: Path, take steps: List<Step>) -> Published {
   // Only one folder is opened, and it's locked before its file is read.
   claim never uses files except [
+    io.stat_no_follow,
     io.make_folders,
     io.Folder.open_to_edit,
     io.Folder.lock,
@@ -157,6 +158,13 @@ pub fn publish(path: Path, take steps: List<Step>) -> Published {
   claim io.Folder.open_to_edit.calls.size <= 1 and publish_in.calls.size <= 1
   claim before publish_in(_, given) { given == old steps and io.Folder.lock returned _ }
   claim if succeeds { publish_in returned result }
+
+  // A new store's changes are tried first, so that a refusal leaves no folder. Removing the folder
+  // afterward could take it from under another coach.
+  if io.stat_no_follow(path) is none {
+    var trial = Collection.new()
+    make_changes(edit trial, steps)
+  }
 
   io.make_folders(path)
   folder = io.Folder.open_to_edit(path)
