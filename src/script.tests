@@ -87,3 +87,8 @@ test "a card that was accepted is printed as lines that read back the same" (
   [[:add(card)]] = batches else return
   expect read_all("add a\n{card_lines(card)}publish") == batches
 }
+
+test "a passage's line that has lost its > is refused, even if it starts with #" {
+  text = "add a\nsummary: s\ncitation: c\n> Drought is the\n#1 cause of war\n> here.\npublish"
+  expect read_all(text) fails Mistake { line_number: 5, .. }
+}
