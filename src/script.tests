@@ -92,3 +92,51 @@ test "a passage's line that has lost its > is refused, even if it starts with #"
   text = "add a\nsummary: s\ncitation: c\n> Drought is the\n#1 cause of war\n> here.\npublish"
   expect read_all(text) fails Mistake { line_number: 5, .. }
 }
+
+// The lines of a script, and whether a line that's put in after each is inside a card.
+const places: List<(Text, Bool)> = [
+  ("", false),
+  ("add a", true),
+  ("summary: s", true),
+  ("citation: c", true),
+  ("> p", true),
+  ("", true),
+  ("delete b", false),
+  ("replace c", true),
+  ("> p", true),
+  ("citation: c", true),
+  ("summary: s", true),
+  ("publish", false),
+]
+
+// It's `#` and then anything but a letter or a digit, by Unicode's two-letter categories.
+fn is_comment_in_card(line: Str) -> Bool {
+  ['#', ..] = line.trim().char_list() else return false
+  next = line.trim().char_list().get(1) else return true
+  category = unicode.category(next).label
+  not (category.starts_with("L") or category == "Nd")
+}
+
+test "wherever a line is, it counts, or is refused, or is plainly blank or a comment" (rest: Text) {
+  line = "{each("", "#", " \t#", "#1", "#É", "# ", "##")}{rest.replace("\n", "")}"
+  lines = places.map(place => copy place.0)
+  for at, (_, is_in_card) in places {
+    with_line = (lines[..at + 1] + [copy line] + lines[at + 1..]).join("\n")
+    is_skipped = (read_all(with_line) == read_all(lines.join("\n"))) catch _ { false }
+    is_comment = if is_in_card { is_comment_in_card(line) } else { line.trim().starts_with("#") }
+    expect is_skipped
+      == (line.is_blank() or (is_comment and not has_control_character(line.trim())))
+  }
+}
+
+test "in a card, a # before any letter or digit is refused, and before anything else is a comment" {
+  for code in 0..=0x10ffff {
+    line = "#{Char.of(u32(code)) else continue} x"
+    if has_control_character(line) { continue }
+
+    var reader = Reader.new()
+    _ = reader.read_line("add a")
+    is_skipped = (reader.read_line(line) is none) catch _ { false }
+    expect (code, is_skipped) == (code, is_comment_in_card(line))
+  }
+}
