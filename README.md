@@ -30,8 +30,14 @@ refused. `cards edit` reads changes from a file or from standard input:
 | `delete ID` | Deletes a card. |
 | `publish` | Publishes the changes since the last `publish` together, as the next generation. |
 
-Blank lines and lines that start with `#` are skipped. Changes are kept only in memory until their
-`publish`, so a mistake, a kill or the end of the input drops them all.
+Changes are kept only in memory until their `publish`, so a mistake, a kill or the end of the input
+drops them all.
+
+Blank lines and comments, which start with `#`, are skipped. But inside a card, from its `add` or
+`replace` until the next change or `publish`, a `#` directly before a letter or digit is refused, since
+`#1 cause of war` may be a passage's line that has lost its `>`. Write `> #1 cause of war`, or put a
+space after a comment's `#`. The limit is that every other `#` line is still a comment, so a passage's
+`# of deaths` that has lost its `>` is skipped with no warning.
 
 ## Searching
 

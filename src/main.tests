@@ -75,6 +75,16 @@ test "a mistake stops an edit, and what it published before that stays" with sce
   })
 }
 
+test "a line in a card that may be a passage's or a comment is refused, with how to write each"
+    with scenarios {
+  with_store(() => {
+    before = read_file_bytes("s/generation")
+    expect run_command("edit s", input: "{card("add", "dry", "Drought is the\n#1 cause")}publish")
+      == failed(1, "line 5: start a passage's line with '> ', or a comment in a card with '# '")
+    expect read_file_bytes("s/generation") == before
+  })
+}
+
 test "an input with no changes doesn't even make a store" with scenarios {
   on_empty_machine(() => {
     expect run_command("edit s", input: each("", "\n# publish\n")) == printed("")

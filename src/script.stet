@@ -18,6 +18,7 @@ pub table Problem   | message: Str {
   not_utf8          | "the line isn't UTF-8"
   control_character | "the line has a control character"
   unknown_line      | "expected add ID, replace ID, delete ID, publish, summary:, citation: or >"
+  unclear_comment   | "start a passage's line with '> ', or a comment in a card with '# '"
   bad_id            | "an id is made of a-z, A-Z, 0-9, '.', '_' and '-', and can't start with '-'"
   outside_card      | "this line has to follow an add or a replace"
   repeated_field    | "the card already has this line"
@@ -53,6 +54,7 @@ pub fn Reader.read_line(edit self, bytes: [u8]) -> List<Step>? fails Mistake {
   @line_number += 1
   line = (bytes.utf8() else fail @mistake(:not_utf8)).trim()
   if has_control_character(line) { fail @mistake(:control_character) }
+  if @draft is not none and is_hash_and_word(line) { fail @mistake(:unclear_comment) }
   if line.is_empty() or line.starts_with("#") { return none }
 
   if line == "publish" {
@@ -129,6 +131,13 @@ fn Reader.mistake(self, problem: Problem) -> Mistake {
 // Cards are other people's text, and are printed as they are, so they mustn't drive the terminal.
 fn has_control_character(line: Str) -> Bool {
   line.chars.any(char => char is not '\t' | ' '..='~' and unicode.category(char) is :control)
+}
+
+// A line such as "#1 cause of war" may be a passage's that has lost its `>`.
+fn is_hash_and_word(line: Str) -> Bool {
+  rest = line.strip_prefix("#") else return false
+  (char, _) = rest.bytes.decode_char(0) else return false
+  unicode.is_letter(char) or unicode.is_digit(char)
 }
 
 // The lines that follow a card's `add` or `replace`.
