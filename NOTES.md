@@ -46,10 +46,14 @@
 - A word is a run of letters and digits, so `China's` is `china` and `s`, and `cap-and-trade` is a
   phrase. Nothing is stemmed, or left out of a card. Text without spaces, such as Chinese, splits only
   at punctuation.
+- Only the ASCII full stop and comma are ever skipped, but between letters or digits of any script. A
+  one-letter word is one character once it's respelled, so `Æ.U.` is `ae u`, and a Korean syllable or a
+  letter with a vowel mark isn't one. Letters may follow a comma's three digits: `1,000km` is `1000km`.
 - A phrase may span punctuation and a passage's lines, but not two parts of a card. Matches that
   overlap each count.
 - A `*` is judged after the spellings are applied. So `½*` and `ŀ*` are refused, as `1/2 *` and `l·*`
-  are. So is `war**`. Punctuation may follow a star, as in `econom*-growth`.
+  are. So are `war**` and `U.S.*`, whose last full stop isn't skipped. Punctuation may follow a star, as
+  in `econom*-growth`.
 - A label counts only at the very start of a term, and only once: `summary:citation:x` looks for the
   phrase "citation x" in summaries.
 - A phrase is scored as one term, by how many cards have the whole phrase. Equal scores are in order of
