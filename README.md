@@ -129,7 +129,7 @@ The limits:
 
 ## A store from an earlier version
 
-That's any store that was last published before a search could name a part. There's no need to export
+That's any store that was last published before `US` could find "U.S.". There's no need to export
 before you upgrade. `show`, `export`, a rescue and `edit` work on an old store, and its next publish
 brings it up to date, even one with no changes:
 

@@ -14,6 +14,7 @@ import ./words
 const format_1: [u8] = embed "golden/format-1"
 const format_2: [u8] = embed "golden/format-2"
 const format_3: [u8] = embed "golden/format-3"
+const format_4: [u8] = embed "golden/format-4"
 
 // There are enough cards and words to fill several pages of both directories.
 const card_count = 300
@@ -41,11 +42,11 @@ fn with_store(contents: [u8], scene: fn()) {
   })
 }
 
-// The store s has the golden cards, as they were saved in format 3, or as a publish has brought
+// The store s has the golden cards, as they were saved in format 4, or as a publish has brought
 // them up to date from an earlier format.
 fn with_searchable_store(scene: fn(Int)) {
-  contents = each(format_1, format_2, format_3)
-  is_upgraded = contents != format_3
+  contents = each(format_1, format_2, format_3, format_4)
+  is_upgraded = contents != format_4
   with_store(contents, () => {
     if is_upgraded {
       expect run_command("edit s", input: "publish").exit_code == 0
@@ -61,7 +62,7 @@ fn expect_only_match(term: Str, id: Str) {
 }
 
 test "an old store's cards are shown and exported, and that doesn't rewrite it" with scenarios {
-  contents = each(format_1, format_2, format_3)
+  contents = each(format_1, format_2, format_3, format_4)
   with_store(contents, () => {
     for number in 0..card_count {
       expect run_command("show s {id_of(number)}") == CommandResult { stdout: golden_card(number) }
@@ -109,9 +110,9 @@ test "an old store has the statistics and the scores that it always had" with sc
 }
 
 test "this build writes the same file, and can change an old one" with scenarios {
-  with_store(each(format_1, format_2, format_3), () => {
+  with_store(each(format_1, format_2, format_3, format_4), () => {
     expect run_command("edit t", input: "publish\n{golden_cards()}publish").exit_code == 0
-    expect read_file_bytes("t/generation") == format_3
+    expect read_file_bytes("t/generation") == format_4
 
     for store in ["s", "t"] {
       expect run_command("edit {store}", input: "delete c000\npublish").stdout
@@ -136,7 +137,7 @@ const damaged = CommandResult {
 
 test "an earlier format's index answers nothing, and only a publish rewrites the store"
     with scenarios {
-  contents = each(format_1, format_2)
+  contents = each(format_1, format_2, format_3)
   with_store(contents, () => {
     for input in ["", "delete c000\n", "delete fog\npublish\n"] {
       expect run_command("edit s", input: input).exit_code == Int(not input.is_empty())
@@ -151,16 +152,16 @@ test "an earlier format's index answers nothing, and only a publish rewrites the
 }
 
 test "whatever fails during an upgrade, the store is the old one or the new" with scenarios {
-  set_time_limit(240s)
+  set_time_limit(360s)
   reads: List<Text> = ["status s", "check s", "export s", "search s sea-level"]
   with_store(
-    each(format_1, format_2),
+    each(format_1, format_2, format_3),
     () => check_all_or_nothing("edit s", input: "publish", reads: reads),
   )
 }
 
 test "two coaches can upgrade a store at once" with scenarios {
-  with_store(each(format_1, format_2), () => {
+  with_store(each(format_1, format_2, format_3), () => {
     check_concurrent(
       "edit s",
       "edit s",
@@ -177,6 +178,7 @@ test "a store with another format's mark is refused, and left as it is" with sce
     "evidence cards v3\n",
     "evidence cards 10\n",
     "evidence cards, format 4\n",
+    "evidence cards: 5th format\n",
   )
   other = format_1.replace("evidence cards 1\n", mark)
   with_store(other, () => {
@@ -187,8 +189,8 @@ test "a store with another format's mark is refused, and left as it is" with sce
 }
 
 test "no damaged byte makes one format's mark into another's" with scenarios {
-  intact = each(format_1, format_2, format_3)
-  other = each(format_1, format_2, format_3)
+  intact = each(format_1, format_2, format_3, format_4)
+  other = each(format_1, format_2, format_3, format_4)
   with_store(intact, () => {
     for at in 0..=intact.find_or_end('\n') {
       if intact[at] == other[at] { continue }

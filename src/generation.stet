@@ -15,9 +15,10 @@ import ./index
 import ./terms { Pattern }
 
 // No checksum covers a mark, so they differ in several bytes, and one damaged byte can't turn one
-// into another. The earlier formats keep their cards as this one does. Format 1's index has other
-// words, and neither it nor format 2 has the cards' breaks.
-const format_mark = "evidence cards, format 3\n"
+// into another. The earlier formats keep their cards as this one does, but their indexes have
+// other words, and formats 1 and 2 don't have the cards' breaks.
+const format_mark = "evidence cards: 4th format\n"
+const format_3_mark = "evidence cards, format 3\n"
 const format_2_mark = "evidence cards v2\n"
 const format_1_mark = "evidence cards 1\n"
 
@@ -29,7 +30,7 @@ data Root {
   cards: Directory,
   words: Directory,
   spans: Spans,
-  breaks: blocks.Location? = none,  // Only the earlier formats have none.
+  breaks: blocks.Location? = none,  // Only formats 1 and 2 have none.
 }
 
 Root is Bytes { is_saved = true }
@@ -181,15 +182,18 @@ pub fn Generation.open(take file: io.File) -> Generation {
   claim every contents: List<u8> {
     if succeeds and io.holds((old file).name, contents) {
       if result.is_outdated {
-        contents.starts_with(format_1_mark) or contents.starts_with(format_2_mark)
+        contents.starts_with(format_1_mark)
+          or contents.starts_with(format_2_mark)
+          or contents.starts_with(format_3_mark)
       } else {
         contents.starts_with(format_mark)
       }
     }
   }
 
-  earlier_mark =
-    [format_1_mark, format_2_mark].first_where(mark => file.read_exact(0, mark.size) == mark.bytes)
+  earlier_mark = [format_1_mark, format_2_mark, format_3_mark].first_where(
+    mark => file.read_exact(0, mark.size) == mark.bytes
+  )
   reader = blocks.Reader.open(file, earlier_mark else format_mark)
   root = reader.get<Root>(reader.root)
   Generation { reader, root, is_outdated: earlier_mark is not none }

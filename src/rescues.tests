@@ -6,6 +6,7 @@ import ./main as program
 const format_1: [u8] = embed "golden/format-1"
 const format_2: [u8] = embed "golden/format-2"
 const format_3: [u8] = embed "golden/format-3"
+const format_4: [u8] = embed "golden/format-4"
 const small_format_1: [u8] = embed "golden/format-1-names"
 
 const unreachable = CommandResult {
@@ -64,7 +65,7 @@ fn damage_page(edit contents: List<u8>, id: Str) {
 
 test "a damaged card stops an export and a publish, and costs a rescue just that card"
     with scenarios {
-  var contents = copy each(format_1, format_2, format_3)
+  var contents = copy each(format_1, format_2, format_3, format_4)
   id = each("c000", "c127", "c128", "c299")
   on_empty_machine(() => {
     cards = exported(contents)
@@ -79,7 +80,7 @@ test "a damaged card stops an export and a publish, and costs a rescue just that
 }
 
 test "a damaged page of the list costs just the cards on it" with scenarios {
-  var contents = copy each(format_1, format_2, format_3)
+  var contents = copy each(format_1, format_2, format_3, format_4)
   (from, to) = each((0, 128), (128, 256), (256, 300))
   on_empty_machine(() => {
     cards = exported(contents)
@@ -90,7 +91,7 @@ test "a damaged page of the list costs just the cards on it" with scenarios {
 }
 
 test "a rescue goes on past any number of losses, and names them all" with scenarios {
-  var contents = copy each(format_1, format_2, format_3)
+  var contents = copy each(format_1, format_2, format_3, format_4)
   on_empty_machine(() => {
     cards = exported(contents)
     ids = cards.keys()
