@@ -216,8 +216,19 @@ fn checksum_of_words(includes: fn(Char) -> Bool) -> u32 {
   checksum
 }
 
-test "every character is split and folded as it was for formats 2 and 3" {
-  expect checksum_of_words(_ => true) == 816_245_938
+test "every character but the full stop is split and folded as it was for formats 2 and 3" {
+  expect checksum_of_words(char => char != '.') == 493_349_435
+}
+
+test "every character is joined at a full stop or a comma as it was for format 4" {
+  var checksum: u32 = 0
+  for code in 0..=0x10ffff {
+    char = Char.of(u32(code)) else continue
+    text = "a{char}b {char}.a.{char} {char},00{char} 1{char}000 1,000{char}"
+    checksum = crc.crc32c(checksum, words.split(text).join("|") + "\n")
+  }
+
+  expect checksum == 17_870_083
 }
 
 // The characters that format 2 was made for.
@@ -230,5 +241,5 @@ fn is_respelled(char: Char) -> Bool {
 }
 
 test "every other character is split and folded as it was for format 1" {
-  expect checksum_of_words(char => not is_respelled(char)) == 3_768_048_416
+  expect checksum_of_words(char => char != '.' and not is_respelled(char)) == 411_619_169
 }

@@ -1,3 +1,4 @@
+import unicode
 import ./index { Fits, Index }
 import ./terms { Pattern }
 
@@ -11,4 +12,34 @@ pub fn fits_in(index: Index, phrase: [Pattern]) -> Fits {
 
     (copy pattern, lists.flatten().sorted())
   })
+}
+
+// A model of the rules for U.S. and 1,000. It drops the full stops and commas that are skipped,
+// and makes spaces of the rest. `text` has only those, spaces, and words in their plain spelling.
+pub fn without_stops_and_commas(text: Str) -> Text {
+  chars = " {text} ".char_list()
+  var joined = ""
+  for at in 1..chars.size - 1 {
+    char = chars[at]
+    (before, after) = (first_word(chars[..at].reversed()), first_word(chars[at + 1..]))
+    is_skipped = match char {
+      '.' => [before[..], after[..]].all(word => word.size == 1 and unicode.is_letter(word[0]))
+      ',' => digit_count(before) > 0 and digit_count(after) == 3
+      else => false
+    }
+
+    if not is_skipped {
+      joined.push_char(if char is '.' | ',' { ' ' } else { char })
+    }
+  }
+
+  joined
+}
+
+fn first_word(chars: [Char]) -> List<Char> {
+  copy chars[..chars.find_where(char => char is ' ' | '.' | ',') else chars.size]
+}
+
+fn digit_count(word: [Char]) -> Int {
+  word.find_where(char => not unicode.is_digit(char)) else word.size
 }

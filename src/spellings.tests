@@ -1,6 +1,7 @@
 // Runs cards and phrases in many spellings through the real main. Random ones also go through a
 // model that reads them as they'd be typed on an English keyboard.
 import server/scenarios { CommandResult, read_file_bytes, run_command, write_file }
+import ./helpers { without_stops_and_commas }
 import ./main as program
 
 // Pieces are joined with nothing between them, so they meet inside words too.
@@ -21,13 +22,20 @@ table Piece    | written: Str | plain: Str {
   apostrophe_n | "ŉ"          | " n"
   footnote     | "²"          | " "
   soft_hyphen  | "\u{ad}"     | ""
+  full_stop    | "."          | "."
+  initial      | " É."        | " e."
+  comma        | ","          | ","
+  thousand     | ",0₀0"       | ",000"
 }
 
 type Passage = List<Piece> where 1 <= it.size <= 12
 type Passages = List<Passage> where 1 <= it.size <= 4
 
 fn written(pieces: [Piece]) -> Text { pieces.map(piece => piece.written).join("") }
-fn plain(pieces: [Piece]) -> Text { pieces.map(piece => piece.plain).join("") }
+
+fn plain(pieces: [Piece]) -> Text {
+  without_stops_and_commas(pieces.map(piece => piece.plain).join(""))
+}
 
 // The words of `pieces`, with one space before and after each.
 fn spaced(pieces: [Piece]) -> Text { " {plain(pieces).words().list().join(" ")} " }

@@ -80,7 +80,8 @@ fn parse_phrase(text: Str) -> List<Pattern>? {
   phrase
 }
 
-// These ask whether one more letter would join a word. That leaves it to the splitter to say what
-// an accent, a soft hyphen or a letter such as ŀ does beside a star.
-fn ends_in_word(text: Str) -> Bool { words.split("{text}x").size == words.split(text).size }
-fn starts_in_word(text: Str) -> Bool { words.split("x{text}").size == words.split(text).size }
+// These ask whether more letters would join a word. That leaves it to the splitter to say what an
+// accent, a soft hyphen or a letter such as ŀ does beside a star. They add two, since one alone
+// could be joined across a full stop.
+fn ends_in_word(text: Str) -> Bool { words.split("{text}xx").last() != "xx" }
+fn starts_in_word(text: Str) -> Bool { words.split("xx{text}").first() != "xx" }

@@ -17,6 +17,12 @@ test "a star goes by the spellings that its word does" {
   expect plain("1*½") == "1* 1 2"
 }
 
+test "a star may follow a word that's joined, and nothing is joined across one" {
+  expect plain("U.S*") == "us*" and plain("citation:É.U*") == "citation:eu*"
+  expect plain("1,000*") == "1000*" and plain("1,00*") == "1 00*"
+  expect plain("U*.S.") == "u* s" and plain("U.S*.A") == "us* a" and plain("1*,000") == "1* 000"
+}
+
 test "a star anywhere else is refused" {
   text = each(
     "*",
@@ -24,6 +30,10 @@ test "a star anywhere else is refused" {
     "wom*n",
     "war *",
     "war.*",
+    "U.*",
+    "U.S.*",
+    "U.S*A",
+    "1,*000",
     "war**",
     "*war*",
     "a*b*",
@@ -69,7 +79,8 @@ test "beside any character, a star ends a word just where a letter would have go
     char = Char.of(u32(code)) else continue
     if char == '*' { continue }
 
-    ends_word = words.split("a{char}q").last() != "q"
+    // A full stop joins a.q, but it's still no part of a word.
+    ends_word = char != '.' and words.split("a{char}q").last() != "q"
     expect (code, parse_phrase("a{char}*") is not none) == (code, ends_word)
     stays_apart = words.split("a{char}").first() == "a"
     expect (code, parse_phrase("a*{char}") is not none) == (code, stays_apart)

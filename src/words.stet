@@ -5,45 +5,63 @@
 import unicode
 
 // The words of `text` in order, in lower case and in their plain spelling. A word is a run of
-// letters and digits, in any script.
+// letters and digits, in any script, or several that are joined as in U.S. and 1,000.
 pub fn split(text: Str) -> List<Text> {
   claim if text.is_ascii() {
-    result.map(word => word.bytes) == ascii_words([], text.bytes)
+    result.map(word => word.bytes) == ascii_words([], text.bytes, 0)
   }
 
-  var words = List<Text>(), word = ""
+  var found = Found {}, run = ""
   for char in text.chars {
-    invariant if text.is_ascii() {
-      word.is_ascii()
-        and _rest.is_ascii()
-        and words.map(each => each.bytes) + ascii_words(word.bytes, _rest.bytes)
-          == ascii_words([], text.bytes)
-    }
-
     if is_in_word(char) {
-      word.push_char(char.lower_ascii())
+      run.push_char(char.lower_ascii())
     } else if not is_invisible(char) {
-      move_word(edit word, edit words)
-      if is_fraction(char) { words.append(fraction_words(char)) }
+      found.move_run(edit run, char)
+      if is_fraction(char) { found.words.append(fraction_words(char)) }
     }
   }
 
-  move_word(edit word, edit words)
-  words
+  found.move_run(edit run, ' ')
+  take found.words
 }
 
-// The runs of letters and digits in `rest`, in lower case. `begun` goes before the first.
-spec fn ascii_words(begun: [u8], rest: [u8]) -> [[u8]] {
-  decreases rest.size
+// The runs of letters and digits in `text` from `at` on, in lower case, as if the bytes that are
+// skipped weren't there. `begun` goes before the first.
+spec fn ascii_words(begun: [u8], text: [u8], at: Int) -> [[u8]] {
+  decreases text.size - at
 
   ended = if begun.is_empty() { [] } else { [begun] }
-  byte = rest.first() else return ended
+  byte = text.get(at) else return ended
   if byte.is_letter() or byte.is_digit() {
-    ascii_words(begun + [byte.lower_ascii()], rest[1..])
+    ascii_words(begun + [byte.lower_ascii()], text, at + 1)
+  } else if is_skipped(text, at) {
+    ascii_words(begun, text, at + 1)
   } else {
-    ended + ascii_words([], rest[1..])
+    ended + ascii_words([], text, at + 1)
   }
 }
+
+// It's a full stop between two one-letter words, or a comma between a digit and just three more.
+spec fn is_skipped(text: [u8], at: Int) -> Bool {
+  (text.get(at) == '.' and has_lone_letter(text, at - 1) and has_lone_letter(text, at + 1))
+    or (text.get(at) == ',' and has_digit(text, at - 1) and has_three_digits(text, at + 1))
+}
+
+spec fn has_lone_letter(text: [u8], at: Int) -> Bool {
+  has_letter(text, at)
+    and not (has_letter(text, at - 1) or has_digit(text, at - 1))
+    and not (has_letter(text, at + 1) or has_digit(text, at + 1))
+}
+
+spec fn has_three_digits(text: [u8], at: Int) -> Bool {
+  has_digit(text, at)
+    and has_digit(text, at + 1)
+    and has_digit(text, at + 2)
+    and not has_digit(text, at + 3)
+}
+
+spec fn has_letter(text: [u8], at: Int) -> Bool { text.get(at) is some(byte) and byte.is_letter() }
+spec fn has_digit(text: [u8], at: Int) -> Bool { text.get(at) is some(byte) and byte.is_digit() }
 
 // What `split` returns, for claims. They can only rely on a call that might run out of memory if
 // its result is optional.
@@ -55,14 +73,53 @@ pub spec fn of(text: Str) -> [Text] {
 
 fn split_if_it_fits(text: Str) -> List<Text>? { split(text) }
 
-fn move_word(edit word: Text, edit words: List<Text>) {
-  if not word.is_ascii() {
-    push_folded(word, edit words)
-  } else if not word.is_empty() {
-    words.push(word)
+// What came directly after the last word, if the right run would be joined to that word.
+type Joiner = nothing | full_stop | comma
+
+data Found { words: List<Text> = [], joiner: Joiner = :nothing }
+
+// `next` is the character that ended the run, which may be empty. Without `inline` here and on
+// `add`, a publish is about 5% slower.
+inline fn Found.move_run(edit self, edit run: Text, next: Char) {
+  if run.is_ascii() { @add(run, next) } else { @add_folded(run, next) }
+  run.clear()
+}
+
+// `run` has to be in its plain spelling, since that's what decides whether it's joined.
+inline fn Found.add(edit self, run: Str, next: Char) {
+  is_joined = match @joiner {
+    :nothing => false
+    :full_stop => is_one_letter(run)
+    :comma => starts_with_just_three_digits(run)
   }
 
-  word.clear()
+  if is_joined { @words[@words.size - 1].add(run) } else if not run.is_empty() { @words.push(run) }
+
+  @joiner = match next {
+    '.' if is_one_letter(run) => :full_stop
+    ',' if ends_with_digit(run) => :comma
+    else => :nothing
+  }
+}
+
+fn is_one_letter(run: Str) -> Bool {
+  run.bytes.decode_char(0) is some((char, size)) and size == run.size and unicode.is_letter(char)
+}
+
+fn starts_with_just_three_digits(run: Str) -> Bool {
+  var count = 0
+  for char in run.chars {
+    if not unicode.is_digit(char) { break }
+    count += 1
+  }
+
+  count == 3
+}
+
+fn ends_with_digit(run: Str) -> Bool {
+  var is_digit = false
+  for char in run.chars { is_digit = unicode.is_digit(char) }
+  is_digit
 }
 
 // Without `inline`, a publish is about 5% slower.
@@ -96,22 +153,23 @@ fn is_invisible(char: Char) -> Bool {
 }
 
 // Takes ligatures and accented letters apart, and drops the case and the accents. That can leave
-// several words, since a letter such as ŀ has punctuation in it.
-fn push_folded(word: Str, edit words: List<Text>) {
+// several runs, since a letter such as ŀ has punctuation in it.
+fn Found.add_folded(edit self, run: Str, next: Char) {
   var folded = ""
-  for char in unicode.fold_full(unicode.nfkd(word)).chars {
+  for char in unicode.fold_full(unicode.nfkd(run)).chars {
     if char is '\u{300}'..='\u{36f}' { continue }
 
     if plain_spelling(char) is some(letters) {
       folded.add(letters)
     } else if is_in_word(char) {
       folded.push_char(char)
-    } else if not folded.is_empty() {
-      words.push(replace(edit folded, ""))
+    } else {
+      @add(folded, char)
+      folded.clear()
     }
   }
 
-  if not folded.is_empty() { words.push(folded) }
+  @add(folded, next)
 }
 
 // How an English keyboard spells the letters that Unicode doesn't take apart.

@@ -1,3 +1,5 @@
+import ./helpers { without_stops_and_commas }
+
 test "punctuation and spaces separate words, and case doesn't count" {
   expect split("Sea-level RISE, by 2100!") == ["sea", "level", "rise", "by", "2100"]
   expect split("one\ntwo\u{a0}three—four\u{200b}five") == ["one", "two", "three", "four", "five"]
@@ -19,6 +21,37 @@ test "text that's pasted from a PDF has its plain words" {
 
 test "other scripts have words too" {
   expect split("МИР हिन्दी Straße") == ["мир", "हिन्दी", "strasse"]
+}
+
+fn spaced(text: Str) -> Text { split(text).join(" ") }
+
+test "a full stop directly between two one-letter words joins them" {
+  expect spaced("U.S.A. É.U. U.S.-China т.е. U.S.Army U.S.'s") == "usa eu us china те us army us s"
+  expect spaced("U. S. Ph.D. U..S U.,S 3.5 A.1 B2.C a.b2") == "u s ph d u s u s 3 5 a 1 b2 c a b2"
+}
+
+test "a comma directly between a digit and just three more joins them" {
+  expect spaced("1,000,000 $12,345.67 1,000km A1,000 ١,٠٠٠") == "1000000 12345 67 1000km a1000 ١٠٠٠"
+  expect spaced("2015,2016 1,00 1, 000 1,,000 1a,000 ,000")
+    == "2015 2016 1 00 1 000 1 000 1a 000 000"
+}
+
+test "both are judged after the other spellings and accents" {
+  expect spaced("E\u{301}.Ø. U\u{ad}.\u{ad}S Ⅰ.Ⅴ a.ŀ ŉ.a ₁,₀₀₀") == "eo us iv al na 1000"
+  expect spaced("Æ.U Ⅱ.a ß.a ŀ.a a.ŉ U².S ½,000 1,00½")
+    == "ae u ii a ss a l a a n u s 1 2 000 1 00 1 2"
+}
+
+test "beside a full stop or a comma, every character counts as its plain spelling would" {
+  for char in every_char() {
+    if char is '.' | ',' or unicode.category(char).label is "Cn" | "Co" { continue }
+
+    plain = spaced("qq{char}qq").trim_prefix("qq").trim_suffix("qq")
+    for form in ["_.a._", "_a.b_", "a_.b._c", "_,00_", "1_,000_"] {
+      expected = without_stops_and_commas(form.replace("_", plain)).words().list().join(" ")
+      expect (char, form, spaced(form.replace("_", "{char}"))) == (char, form, expected)
+    }
+  }
 }
 
 test "a space between two texts keeps their words apart" (first: Text, second: Text) {
@@ -70,6 +103,8 @@ test "in every script, a word ends at anything but a letter, an accent, a digit 
     found = split("a{char}b")
     if written_out(char) is some(text) {
       expect (code, found) == (code, split("a{text}b"))
+    } else if char == '.' {
+      expect found == ["ab"]
     } else if should_separate(char) {
       expect (code, found) == (code, ["a", "b"])
     } else {
