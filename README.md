@@ -121,7 +121,17 @@ and searches alike. Cards still print as they were written.
 | ¼, ½, ¾ and ⅐ to ⅞ (U+2150 to U+215E) | The fraction with a space on either side, so 1½ is `1 1/2` |
 | A letter that stands for several characters, such as ﬁ or ŀ | Those characters typed out: `fi`, `l·` |
 
+Two more are judged after those, and after accents:
+- A full stop directly between two one-letter words is skipped, joining them. So "U.S.A." is `usa`,
+  "É.U." is `eu` and "U.S.-China" is `us china`. "U. S." and "Ph.D." stay two words.
+- A comma directly between a digit and a run of exactly three digits is skipped too. So "1,000,000" is
+  `1000000`, and "2015,2016" stays two words.
+
+A star may follow, so `U.S*` is `us*`.
+
 The limits:
+- `U.S.` also finds the word "us".
+- A decimal point still splits a number, so the phrase "5 percent" finds "3.5 percent".
 - Superscript digits are footnote marks and not words, so a phrase skips them. It skips other numbers
   that aren't digits too, such as ① and ↀ.
 - Arabic and Hebrew vowel marks count, so a word with them and one without don't find each other.

@@ -147,3 +147,148 @@ test "a publish with no changes makes an old store the same as a fresh one" with
     expect read_file_bytes("s/generation") == read_file_bytes("fresh/generation")
   })
 }
+
+const trade_sample = """
+  #cards for the trade topic
+  add aid
+  summary: US aid saves lives
+  citation: Ibarra, U.S.A. Review, 2021
+  > The US sent 1000 doctors, and the EU sent more.
+
+  #### Trade ####
+  add jobs
+  summary: Tariffs cost jobs
+  # Check this citation.
+  citation: Lindqvist, Ph.D., Trade Quarterly, 2015,2016
+  > The U.S.-China trade war cost 1,000,000 jobs.
+
+  add ports
+  summary: Ports are closing
+  citation: Okafor, Coastal Review, 2024
+  > About 1,000 ships left the U.S. for the É.U. last year.
+
+  add steel
+  summary: Steel is in decline
+  citation: Novak, U. S. Steel News, 2016
+  > Output fell by 3.5 percent.
+
+  publish
+
+  """
+
+// What a build that wrote format 3 made of `trade_sample`. Its index has u and s for "U.S.".
+const trade_sample_in_format_3: [u8] = embed "golden/format-3-trade"
+
+fn expect_trade_answers() {
+  expect_output(
+    "search s US u.s. --context",
+    """
+      1. aid (score 0.4865)
+         US aid saves lives
+         Ibarra, U.S.A. Review, 2021
+         > The **US** sent 1000 doctors, and the EU sent more.
+      2. jobs (score 0.3526)
+         Tariffs cost jobs
+         Lindqvist, Ph.D., Trade Quarterly, 2015,2016
+         > The **U.S.-China** trade war cost 1,000,000 jobs.
+      3. ports (score 0.3526)
+         Ports are closing
+         Okafor, Coastal Review, 2024
+         > About 1,000 ships left the **U.S.** for the É.U. last year.
+      3 of 3 matches
+
+      """,
+  )
+
+  expect_output(
+    "search s 1,000 e.u. --all --context",
+    """
+      1. aid (score 1.3703)
+         US aid saves lives
+         Ibarra, U.S.A. Review, 2021
+         > The US sent **1000** doctors, and the **EU** sent more.
+      2. ports (score 1.3703)
+         Ports are closing
+         Okafor, Coastal Review, 2024
+         > About **1,000** ships left the U.S. for the **É.U.** last ...
+      2 of 2 matches
+
+      """,
+  )
+
+  expect_output(
+    `search s citation:U.S* "us china" 1000000 --context`,
+    """
+      1. jobs (score 2.3801)
+         Tariffs cost jobs
+         Lindqvist, Ph.D., Trade Quarterly, 2015,2016
+         > The **U.S.-China** trade war cost **1,000,000** jobs.
+      2. aid (score 1.1901)
+         US aid saves lives
+         Ibarra, U.S.A. Review, 2021
+         > The US sent 1000 doctors, and the EU sent more.
+      2 of 2 matches
+
+      """,
+  )
+
+  expect_output(
+    `search s 2016 "ph d" "u s steel" "5 percent"`,
+    """
+      1. steel (score 3.2138)
+         Steel is in decline
+         Novak, U. S. Steel News, 2016
+      2. jobs (score 1.8752)
+         Tariffs cost jobs
+         Lindqvist, Ph.D., Trade Quarterly, 2015,2016
+      2 of 2 matches
+
+      """,
+  )
+
+  expect_output("status s", "generation 2: 4 cards, 70 words\n")
+}
+
+test "US finds U.S., and 1000 finds 1,000, which doesn't find 1,000,000" with scenarios {
+  scenarios.run(program.main, autostart: false, () => {
+    expect_output("edit s", "published generation 1: 4 cards\n", input: trade_sample)
+    expect_output("edit s/.", "published generation 2: 4 cards\n", input: "publish\n")
+    expect_trade_answers()
+  })
+}
+
+test "a store from before U.S. was one word answers no search until it's published again"
+    with scenarios {
+  scenarios.run(program.main, autostart: false, () => {
+    write_file("s/generation", trade_sample_in_format_3)
+    expect run_command("search s US").exit_code == 1
+    expect_output("edit s", "published generation 2: 4 cards\n", input: "publish")
+    expect_trade_answers()
+
+    expect run_command("edit fresh", input: "{trade_sample}publish").exit_code == 0
+    expect read_file_bytes("s/generation") == read_file_bytes("fresh/generation")
+  })
+}
+
+test "the cards and scores are the same whichever way a card or a search is written"
+    with scenarios {
+  (us, thousand) = (each("US", "U.S.", "u.s"), each("1000", "1,000"))
+  scenarios.run(program.main, autostart: false, () => {
+    publish("s", ["The {us} sent {thousand} ships", "{us}-China", "1,000,000 ships"])
+    publish("plain", ["The US sent 1000 ships", "US-China", "1000000 ships"])
+    for form in [
+      "_ #",
+      "_ # --all",
+      `"the _ sent # ships"`,
+      "passage:_-chin* #*",
+      "ships --not _",
+    ] {
+      expected = run_command("search plain {form.replace("_", "US").replace("#", "1000")}")
+      expect expected.stdout.starts_with("1. ")
+      for typed in [form.replace("_", "US"), form.replace("_", "U.S.")] {
+        expect run_command("search s {typed.replace("#", "1000")}") == expected
+        expect run_command("search s {typed.replace("#", "1,000")}") == expected
+      }
+    }
+  })
+}
