@@ -214,7 +214,8 @@ fits a tenth of the text takes under 0.1 s, or 0.3 s if no two of its words are 
   as lost, by id or by its part of the list of cards. Unless the disk fails a read, a card is lost only
   if it or that part fails its checksum. A rescue succeeds only if nothing is lost.
 - **The file** has every card and the whole index, and both read back as they were written.
-- **ASCII text** splits into its runs of letters and digits, in lower case.
+- **ASCII text** splits into its runs of letters and digits, in lower case. They're joined at just the
+  full stops and commas that the spellings above skip.
 
 Where those proofs stop:
 - Surviving a kill or a power cut is only tested, and so are two coaches who publish at once. Both also
@@ -254,6 +255,7 @@ Where those proofs stop:
   each Unicode character is split and folded.
 - Splitting text that isn't ASCII: which characters end a word and the spellings above, for all of
   Unicode, and samples of case and accents. Phrases in random spellings are compared with a model.
+- That whole searches print the same for "U.S." as for "US", and for "1,000" as for "1000".
 - That a refused publish leaves no new folder.
 - Reading changes, and `export`, `status` and `check`.
 - Damage. Tests damage each byte of a file in turn, and then read it, check it, publish on it and

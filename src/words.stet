@@ -2,6 +2,8 @@
 //
 // A published index holds these words, so a change here needs a new `generation.format_mark`.
 // formats.tests fails if that's forgotten.
+part proofs/words
+
 import unicode
 
 // The words of `text` in order, in lower case and in their plain spelling. A word is a run of
@@ -12,13 +14,40 @@ pub fn split(text: Str) -> List<Text> {
   }
 
   var found = Found {}, run = ""
+  proof starts(text.bytes)
   for char in text.chars {
+    invariant if text.is_ascii() {
+      run.is_ascii()
+        and _rest.bytes == text.bytes[text.size - _rest.size..]
+        and has_reached(
+          text.bytes,
+          text.size - _rest.size,
+          found.word_bytes(),
+          found.joiner,
+          run.bytes,
+        )
+    }
+
+    proof if text.is_ascii() {
+      takes_byte(
+        text.bytes,
+        text.size - _rest.size - 1,
+        found.word_bytes(),
+        found.joiner,
+        run.bytes,
+      )
+    }
+
     if is_in_word(char) {
       run.push_char(char.lower_ascii())
     } else if not is_invisible(char) {
       found.move_run(edit run, char)
       if is_fraction(char) { found.words.append(fraction_words(char)) }
     }
+  }
+
+  proof if text.is_ascii() {
+    run_ends(text.bytes, text.size, found.word_bytes(), found.joiner, run.bytes)
   }
 
   found.move_run(edit run, ' ')
@@ -87,6 +116,11 @@ inline fn Found.move_run(edit self, edit run: Text, next: Char) {
 
 // `run` has to be in its plain spelling, since that's what decides whether it's joined.
 inline fn Found.add(edit self, run: Str, next: Char) {
+  claim if run.is_ascii() {
+    @word_bytes() == with_run((old self).word_bytes(), old @joiner, run.bytes)
+      and @joiner == joiner_after(run.bytes, Int(next))
+  }
+
   is_joined = match @joiner {
     :nothing => false
     :full_stop => is_one_letter(run)
@@ -103,12 +137,22 @@ inline fn Found.add(edit self, run: Str, next: Char) {
 }
 
 fn is_one_letter(run: Str) -> Bool {
+  claim if run.is_ascii() { result == (run.size == 1 and has_letter(run.bytes, 0)) }
+
   run.bytes.decode_char(0) is some((char, size)) and size == run.size and unicode.is_letter(char)
 }
 
 fn starts_with_just_three_digits(run: Str) -> Bool {
+  claim if run.is_ascii() { result == has_three_digits(run.bytes, 0) }
+
   var count = 0
   for char in run.chars {
+    invariant if run.is_ascii() {
+      0 <= count <= run.size
+        and _rest.bytes == run.bytes[count..]
+        and every at in 0..count { has_digit(run.bytes, at) }
+    }
+
     if not unicode.is_digit(char) { break }
     count += 1
   }
@@ -117,8 +161,18 @@ fn starts_with_just_three_digits(run: Str) -> Bool {
 }
 
 fn ends_with_digit(run: Str) -> Bool {
+  claim if run.is_ascii() { result == has_digit(run.bytes, run.size - 1) }
+
   var is_digit = false
-  for char in run.chars { is_digit = unicode.is_digit(char) }
+  for char in run.chars {
+    invariant if run.is_ascii() {
+      _rest.bytes == run.bytes[run.size - _rest.size..]
+        and is_digit == has_digit(run.bytes, run.size - _rest.size - 1)
+    }
+
+    is_digit = unicode.is_digit(char)
+  }
+
   is_digit
 }
 
