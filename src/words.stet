@@ -14,7 +14,6 @@ pub fn split(text: Str) -> List<Text> {
   }
 
   var found = Found {}, run = ""
-  proof starts(text.bytes)
   for char in text.chars {
     invariant if text.is_ascii() {
       run.is_ascii()

@@ -52,8 +52,6 @@ spec fn joiner_after(run: [u8], next: Int) -> Joiner {
   if next == Int(u8(',')) and has_digit(run, run.size - 1) { :comma } else { :nothing }
 }
 
-proof fn starts(text: [u8]) { claim has_reached(text, 0, [], :nothing, []) }
-
 proof fn takes_byte(text: [u8], at: Int, words: [[u8]], joiner: Joiner, run: [u8]) {
   require 0 <= at < text.size, has_reached(text, at, words, joiner, run)
 
@@ -62,8 +60,6 @@ proof fn takes_byte(text: [u8], at: Int, words: [[u8]], joiner: Joiner, run: [u8
   } else {
     has_reached(text, at + 1, with_run(words, joiner, run), joiner_after(run, Int(text[at])), [])
   }
-
-  if not has_word_byte(text, at) { run_ends(text, at, words, joiner, run) }
 }
 
 proof fn run_ends(text: [u8], at: Int, words: [[u8]], joiner: Joiner, run: [u8]) {
