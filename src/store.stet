@@ -230,7 +230,10 @@ fn save(folder: io.Folder, contents: [u8], seen: io.Stat?) {
   claim before Disk.sync(_, _) { Disk.write_at(_, 0, contents) returned :done }
   claim before io.Folder.stat(_, name) { name == file_name and Disk.sync returned :done }
   claim before file_changes.PendingFile.commit_unsynced(_) { io.Folder.stat returned seen }
-  claim before io.Folder.sync(_, _) { file_changes.PendingFile.commit_unsynced returned _ }
+  claim before io.Folder.sync(_, path) {
+    path.is_empty() and file_changes.PendingFile.commit_unsynced returned _
+  }
+
   claim if succeeds { io.Folder.sync returned _ }
 
   options = file_changes.SaveOptions { mode: 0o666 }
