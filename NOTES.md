@@ -1,5 +1,10 @@
 # Notes
 
+## Open questions about the spec
+- Is one gap in rule 12 acceptable? No rename checks what it replaces. So if a coach moves another
+  store's `generation` file itself into place, in the instant between a publish's last look and its
+  rename, that file is overwritten. Moving folders and switching links to them is safe at any moment.
+
 ## Rules that must always hold
 1. After a kill or a power cut at any moment, I get the last published generation, whole, with no
    trace of unpublished changes.
@@ -34,6 +39,8 @@
 - Adding an id that's taken, or replacing or deleting one that isn't there, is refused. Ids are checked
   at the `publish`, against the newest generation. If two coaches replace one card, the later wins.
 - `edit` stops at its first mistake. What it published before that stays published.
+- A store whose `generation` is a link to a file inside its folder can still be read, though it can't
+  be published to.
 - A `publish` with no changes still makes a generation, which repairs damage to the words and their
   positions. It can't repair a card, the list of cards, or the table of contents at the file's end.
 - An input with no changes and no `publish` does nothing, and succeeds.
