@@ -1,35 +1,30 @@
 # Notes
 
-## Open questions about the spec
-- Is one gap in rule 12 acceptable? No rename checks what it replaces. So if a coach moves another
-  store's `generation` file itself into place, in the instant between a publish's last look and its
-  rename, that file is overwritten. Moving folders and switching links to them is safe at any moment.
-
 ## Rules that must always hold
 1. After a kill or a power cut at any moment, I get the last published generation, whole, with no
    trace of unpublished changes.
-2. My changes are published together or not at all, they touch no other card, and another coach who
-   publishes at the same time doesn't undo them.
-3. A deleted or replaced card leaves nothing behind: results and scores are those of a fresh index of
-   the remaining cards.
-4. I get every card that fits my search and no other, with stars, parts and `--not` too. A phrase's
-   words are adjacent and in order, within one part, whichever of the spellings in README.md the card
-   or the search uses.
-5. Rare words and repeated matches count for more, and the best card comes first.
-6. If the files are damaged, I'm told so. I never get wrong results from them.
-7. After I upgrade and publish, I have every card as I wrote it, and my results and scores are those
-   of a fresh store. Until then, nothing rewrites my store, and its old index answers nothing.
-8. A rescue never gives me an altered card, and never leaves one out without saying so. Damage to one
-   card costs me only that card.
-9. An excerpt never misquotes. Apart from its marks and spacing, it's one unbroken stretch of that
+2. My changes are published together or not at all, to the store that I named, and they touch no other
+   card. A publish never undoes another, or replaces one store's cards with another's, even if coaches
+   publish at the same time, or paths and links change while it runs.
+
+   The limit is that no rename checks what it replaces. So if a coach moves another store's `generation`
+   file itself into place, in the instant between a publish's last look and its rename, that file is
+   overwritten. Moving folders and switching links to them is safe at any moment.
+3. My results and scores are those of a fresh index of the published cards. A deleted or replaced card
+   leaves nothing behind, and nor does an earlier version's index.
+4. I get every card that fits my search and no other, with stars, labels and `--not` too. A phrase's
+   words are adjacent and in order, within one part. The cards and scores are the same whichever of the
+   spellings in README.md a card or my search uses, such as "U.S." or "US", and "1,000" or "1000".
+5. Rare words and repeated matches count for more, and the best card comes first. `--context` and
+   `--not` never change a score, or the order of the remaining cards.
+6. When I type a sentence as separate terms, I get the same cards, scores, order and excerpts as if I
+   had left its filler out, unless it's all filler. No other term is ever ignored.
+7. An excerpt never misquotes. Apart from its marks and spacing, it's one unbroken stretch of that
    card's passage as written, and it shows where it was cut.
-10. `--context` and `--not` never change a score, or the order of the remaining cards.
-11. When I type a sentence as separate terms, I get the same cards, scores, order and excerpts as if I
-    had left its filler out, unless it's all filler. No other term is ever ignored.
-12. A publish never undoes another, or replaces one store's cards with another's, however paths and
-    links change while it runs.
-13. I get the same cards and scores whether a card or my search says "U.S." or "US", and "1,000" or
-    "1000".
+8. If the files are damaged, I'm told so, and I never get a wrong result or an altered card from them.
+   A rescue never leaves out a card without saying so, and damage to one card costs me only that card.
+9. After I upgrade and publish, I have every card as I wrote it. Until then, nothing rewrites my store,
+   and its old index answers nothing.
 
 ## Other rules that a user would notice
 - An id is made of ASCII letters, digits, `.`, `_` and `-`, and doesn't start with `-`. Its case counts,
