@@ -1,5 +1,5 @@
-import server/scenarios { CommandResult, run_command }
-import ./main as program
+import server/scenarios { run_command }
+import ./commands/machine { on_empty_machine, printed }
 
 const sample = """
   add arms
@@ -27,9 +27,8 @@ const sample = """
   """
 
 fn with_sample(scene: fn()) {
-  scenarios.run(program.main, autostart: false, () => {
-    expect run_command("edit s", input: sample)
-      == CommandResult { stdout: "published generation 1: 4 cards\n" }
+  on_empty_machine(() => {
+    expect run_command("edit s", input: sample) == printed("published generation 1: 4 cards\n")
     scene()
   })
 }
@@ -170,7 +169,7 @@ test "a phrase keeps its filler" with scenarios {
 
 test "cards keep all of their words" with scenarios {
   with_sample(() => {
-    expect run_command("status s") == CommandResult { stdout: "generation 1: 4 cards, 93 words\n" }
+    expect run_command("status s") == printed("generation 1: 4 cards, 93 words\n")
   })
 }
 

@@ -6,9 +6,9 @@
 import crc
 import unicode
 import server/scenarios {
-  CommandResult, check_all_or_nothing, check_concurrent, read_file_bytes, run_command, write_file,
+  check_all_or_nothing, check_concurrent, read_file_bytes, run_command, write_file,
 }
-import ./main as program
+import ./commands/machine { damaged, failed, on_empty_machine, printed }
 import ./words
 
 const format_1: [u8] = embed "golden/format-1"
@@ -36,7 +36,7 @@ fn golden_cards() -> Text {
 }
 
 fn with_store(contents: [u8], scene: fn()) {
-  scenarios.run(program.main, autostart: false, () => {
+  on_empty_machine(() => {
     write_file("s/generation", contents)
     scene()
   })
@@ -65,10 +65,10 @@ test "an old store's cards are shown and exported, and that doesn't rewrite it" 
   contents = each(format_1, format_2, format_3, format_4)
   with_store(contents, () => {
     for number in 0..card_count {
-      expect run_command("show s {id_of(number)}") == CommandResult { stdout: golden_card(number) }
+      expect run_command("show s {id_of(number)}") == printed(golden_card(number))
     }
 
-    expect run_command("export s") == CommandResult { stdout: "{golden_cards()}publish\n" }
+    expect run_command("export s") == printed("{golden_cards()}publish\n")
     expect read_file_bytes("s/generation") == contents
   })
 }
@@ -124,16 +124,11 @@ test "this build writes the same file, and can change an old one" with scenarios
   })
 }
 
-const outdated = CommandResult {
-  exit_code: 1,
-  stderr: "cards: the store is from an earlier version. To bring it up to date, run: "
-    + "echo publish | cards edit STORE\n",
-}
-
-const damaged = CommandResult {
-  exit_code: 3,
-  stderr: "cards: the generation file is damaged, or is in another format\n",
-}
+const outdated = failed(
+  1,
+  "the store is from an earlier version. To bring it up to date, run: "
+    + "echo publish | cards edit STORE",
+)
 
 test "an earlier format's index answers nothing, and only a publish rewrites the store"
     with scenarios {

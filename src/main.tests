@@ -4,6 +4,7 @@ import server/scenarios {
   CommandResult, check_all_or_nothing, check_concurrent, read_file_bytes, run_command,
   start_command, wait_for, write_file,
 }
+import ./commands/machine { damaged, failed, on_empty_machine, printed }
 
 fn card(verb: Str, id: Str, passage: Str) -> Text {
   "{verb} {id}\nsummary: About {id}\ncitation: Ng 2020\n> {passage}\n"
@@ -13,8 +14,6 @@ const first_cards = card("add", "ice", "Sea ice melts, and melts fast.")
   + card("add", "sea", "The sea level rises.")
   + card("add", "war", "A trade war at sea level.")
 
-fn on_empty_machine(scene: fn()) { scenarios.run(main, autostart: false, scene) }
-
 // The store s starts with `first_cards`, as generation 1.
 fn with_store(scene: fn()) {
   on_empty_machine(() => {
@@ -23,14 +22,6 @@ fn with_store(scene: fn()) {
     scene()
   })
 }
-
-fn printed(stdout: Str) -> CommandResult { CommandResult { stdout } }
-
-fn failed(exit_code: Int, message: Str) -> CommandResult {
-  CommandResult { exit_code, stderr: "cards: {message}\n" }
-}
-
-const damaged = "the generation file is damaged, or is in another format"
 
 test "each publish makes the next generation" with scenarios {
   with_store(() => {
@@ -103,8 +94,8 @@ test "changes with no publish after them are dropped" with scenarios {
 test "a damaged store is reported, and is never taken for an empty one" with scenarios {
   with_store(() => {
     write_file("s/generation", "")
-    expect run_command("status s") == failed(3, damaged)
-    expect run_command("edit s", input: "publish\n") == failed(3, damaged)
+    expect run_command("status s") == damaged
+    expect run_command("edit s", input: "publish\n") == damaged
     expect scenarios.read_file("s/generation") == ""
   })
 }
@@ -340,10 +331,8 @@ test "with any byte damaged, check says so, and no command prints anything wrong
       var contents = copy intact
       contents[at] ^= 0x10
       write_file("s/generation", contents)
-      expect run_command("check s") == failed(3, damaged)
-      for place, command in reads {
-        expect [answers[place], failed(3, damaged)].has(run_command(command))
-      }
+      expect run_command("check s") == damaged
+      for place, command in reads { expect [answers[place], damaged].has(run_command(command)) }
     }
   })
 }
@@ -363,7 +352,7 @@ test "with any byte damaged, a publish keeps every card as it was, or saves noth
       if result.exit_code == 0 {
         expect read_file_bytes("s/generation") == next
       } else {
-        expect result == failed(3, damaged) and read_file_bytes("s/generation") == contents
+        expect result == damaged and read_file_bytes("s/generation") == contents
       }
     }
   })
@@ -433,7 +422,7 @@ test "a publish repairs damage to a word in the index" with scenarios {
     var contents = read_file_bytes("s/generation") else panic("the store has no file")
     contents[contents.find_all_bytes("trade").last() else panic("the word isn't there")] = 'x'
     write_file("s/generation", contents)
-    expect run_command("search s trade") == failed(3, damaged)
+    expect run_command("search s trade") == damaged
 
     expect run_command("edit s", input: "publish").exit_code == 0
     expect found("trade") == ["war"]

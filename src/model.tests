@@ -1,7 +1,7 @@
 // Runs random changes and searches through the real main, and through a slow model of the spec that
 // has no index: it keeps the published cards in a Map, and reads them all for every search.
 import server/scenarios { CommandResult, read_file_bytes, run_command }
-import ./main as program
+import ./commands/machine { on_empty_machine, printed }
 
 // With so few, changes often name the same card, and phrases often match.
 type Id = a | b | c | d
@@ -133,7 +133,7 @@ fn expect_model_results(cards: Map<Id, Card>, query: Query, needs_all: Bool, lim
   shown = min(limit, lines.size)
   best = result.stdout.lines()[..3 * shown].map(line => "{line}\n").join("")
   expect search("s", query, needs_all, " --limit {limit}")
-    == CommandResult { stdout: "{best}{shown} of {lines.size.with_noun("match", "matches")}\n" }
+    == printed("{best}{shown} of {lines.size.with_noun("match", "matches")}\n")
 }
 
 // Makes the changes in `cards`, and returns the lines that ask the program for them.
@@ -158,7 +158,7 @@ test "after any history, a search agrees with the model and with a fresh store" 
   needs_all: Bool,
   limit: Limit,
 ) with scenarios {
-  scenarios.run(program.main, autostart: false, () => {
+  on_empty_machine(() => {
     var published = Map<Id, Card>(), publish_count = 1
     expect run_command("edit s", input: "publish").exit_code == 0
 

@@ -3,9 +3,7 @@ import file_details
 import io
 import sim
 import server/scenarios { CommandResult, check_concurrent, run_command }
-import ./main as program
-
-fn on_empty_machine(scene: fn()) { scenarios.run(program.main, autostart: false, scene) }
+import ./commands/machine { failed, on_empty_machine, printed }
 
 // Does what a coach might in a shell.
 fn by_hand(work: fn() fails io.Error) {
@@ -62,11 +60,8 @@ test "a publish is refused, and changes nothing, if the store's file is a link" 
     by_hand(() => file_details.make_symlink(target, "team/generation"))
     before = all_files()
 
-    expect add_card("team", "late") == CommandResult {
-      exit_code: 3,
-      stderr: "cards: team/generation: it's a symbolic link, which isn't followed\n",
-    }
-
+    expect add_card("team", "late")
+      == failed(3, "team/generation: it's a symbolic link, which isn't followed")
     expect all_files() == before
   })
 }
@@ -88,7 +83,7 @@ test "a publish takes any spelling of a store's path" with scenarios {
   store = each("s/.", "s/", "s/./", "s/./.", "s//", "./s", "s/../s")
   on_empty_machine(() => {
     make_store("s", "a")
-    expect add_card(store, "b") == CommandResult { stdout: "published generation 2: 2 cards\n" }
+    expect add_card(store, "b") == printed("published generation 2: 2 cards\n")
     expect ids_in("s") == ["a", "b"]
   })
 }
@@ -112,7 +107,7 @@ test "a refused first publish leaves no folder" with scenarios {
   on_empty_machine(() => {
     before = all_names()
     expect run_command("edit new", input: "delete x\npublish\n")
-      == CommandResult { exit_code: 1, stderr: "cards: line 1: there's no card x\n" }
+      == failed(1, "line 1: there's no card x")
     expect all_names() == before
   })
 }

@@ -1,6 +1,6 @@
 // Damages stores in every format, and runs `export --rescue` on them through the real main.
 import server/scenarios { CommandResult, read_file_bytes, run_command, write_file }
-import ./main as program
+import ./commands/machine { damaged, on_empty_machine, printed }
 
 // Each has the cards c000 to c299, which are listed on three pages.
 const format_1: [u8] = embed "golden/format-1"
@@ -8,13 +8,6 @@ const format_2: [u8] = embed "golden/format-2"
 const format_3: [u8] = embed "golden/format-3"
 const format_4: [u8] = embed "golden/format-4"
 const small_format_1: [u8] = embed "golden/format-1-names"
-
-const unreachable = CommandResult {
-  exit_code: 3,
-  stderr: "cards: the generation file is damaged, or is in another format\n",
-}
-
-fn on_empty_machine(scene: fn()) { scenarios.run(program.main, autostart: false, scene) }
 
 fn run_on(contents: [u8], command: Str) -> CommandResult {
   write_file("s/generation", contents)
@@ -70,7 +63,7 @@ test "a damaged card stops an export and a publish, and costs a rescue just that
   on_empty_machine(() => {
     cards = exported(contents)
     damage_card(edit contents, id)
-    expect run_on(contents, "export s") == unreachable and run_on(contents, "edit s") == unreachable
+    expect run_on(contents, "export s") == damaged and run_on(contents, "edit s") == damaged
 
     result = rescue(contents)
     expect result == rescued(cards, [id], lost_card(id))
@@ -126,22 +119,22 @@ test "whichever byte is damaged, a rescue loses just what was there" with scenar
     // There's one outcome for each part of the file, in order.
     outcomes.dedup()
     expect outcomes == [
-      unreachable,  // the format's mark
+      damaged,  // the format's mark
       rescued(cards, ["dikes"], lost_card("dikes")),
       rescued(cards, ["names"], lost_card("names")),
       rescued(cards, ["strike"], lost_card("strike")),
       rescued(cards, [], ""),  // the words' positions
       rescued(cards, cards.keys(), lost_page("dikes")),
       rescued(cards, [], ""),  // the list of words
-      unreachable,             // the table of contents
+      damaged,                 // the table of contents
     ]
   })
 }
 
 test "a file with no table of contents gives a rescue nothing" with scenarios {
   on_empty_machine(() => {
-    expect rescue("evidence cards 1\nThe rest of this file was overwritten.\n") == unreachable
-    expect rescue(format_2[..each(0, 18, format_2.size / 2, format_2.size - 1)]) == unreachable
+    expect rescue("evidence cards 1\nThe rest of this file was overwritten.\n") == damaged
+    expect rescue(format_2[..each(0, 18, format_2.size / 2, format_2.size - 1)]) == damaged
   })
 }
 
@@ -150,7 +143,7 @@ test "an empty store is rescued whole, and a missing one is refused" with scenar
     expect run_command("export s --rescue") == run_command("export s")
     expect run_command("export s --rescue").exit_code == 1
     expect run_command("edit s", input: "publish").exit_code == 0
-    expect run_command("export s --rescue") == CommandResult { stdout: "publish\n" }
+    expect run_command("export s --rescue") == printed("publish\n")
   })
 }
 

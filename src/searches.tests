@@ -1,6 +1,6 @@
 // Runs a debater's searches, with stars, parts, --not and --context, through the real main.
-import server/scenarios { CommandResult, run_command }
-import ./main as program
+import server/scenarios { run_command }
+import ./commands/machine { on_empty_machine, printed }
 
 const sample = """
   add dikes
@@ -29,10 +29,9 @@ const sample = """
   """
 
 fn expect_search(arguments: Str, stdout: Str) {
-  scenarios.run(program.main, autostart: false, () => {
-    expect run_command("edit s", input: sample)
-      == CommandResult { stdout: "published generation 1: 4 cards\n" }
-    expect run_command("search s {arguments}") == CommandResult { stdout }
+  on_empty_machine(() => {
+    expect run_command("edit s", input: sample) == printed("published generation 1: 4 cards\n")
+    expect run_command("search s {arguments}") == printed(stdout)
   })
 }
 

@@ -1,8 +1,8 @@
 // Runs cards and phrases in many spellings through the real main. Random ones also go through a
 // model that reads them as they'd be typed on an English keyboard.
-import server/scenarios { CommandResult, read_file_bytes, run_command, write_file }
+import server/scenarios { read_file_bytes, run_command, write_file }
 import ./helpers { without_stops_and_commas }
-import ./main as program
+import ./commands/machine { on_empty_machine, printed }
 
 // Pieces are joined with nothing between them, so they meet inside words too.
 table Piece    | written: Str | plain: Str {
@@ -53,7 +53,7 @@ test "a phrase finds just the cards that have its words, however either is spell
   passages: Passages,
   other: Passage,
 ) with scenarios {
-  scenarios.run(program.main, autostart: false, () => {
+  on_empty_machine(() => {
     publish("s", passages.map(passage => written(passage)))
     publish("plain", passages.map(passage => plain(passage)))
 
@@ -101,7 +101,7 @@ const sample = """
 const sample_in_format_1: [u8] = embed "golden/format-1-names"
 
 fn expect_output(command: Str, stdout: Str, input: Str = "") {
-  expect run_command(command, input: input) == CommandResult { stdout }
+  expect run_command(command, input: input) == printed(stdout)
 }
 
 fn expect_sample_answers() {
@@ -130,14 +130,14 @@ fn expect_sample_answers() {
 }
 
 test "cards are found by their plain spellings, and print as they were written" with scenarios {
-  scenarios.run(program.main, autostart: false, () => {
+  on_empty_machine(() => {
     expect_output("edit s", "published generation 1: 3 cards\n", input: sample)
     expect_sample_answers()
   })
 }
 
 test "a publish with no changes makes an old store the same as a fresh one" with scenarios {
-  scenarios.run(program.main, autostart: false, () => {
+  on_empty_machine(() => {
     write_file("s/generation", sample_in_format_1)
     expect_output("export s", sample)
     expect_output("edit s", "published generation 2: 3 cards\n", input: "publish")
@@ -250,7 +250,7 @@ fn expect_trade_answers() {
 }
 
 test "US finds U.S., and 1000 finds 1,000, which doesn't find 1,000,000" with scenarios {
-  scenarios.run(program.main, autostart: false, () => {
+  on_empty_machine(() => {
     expect_output("edit s", "published generation 1: 4 cards\n", input: trade_sample)
     expect_output("edit s/.", "published generation 2: 4 cards\n", input: "publish\n")
     expect_trade_answers()
@@ -259,7 +259,7 @@ test "US finds U.S., and 1000 finds 1,000, which doesn't find 1,000,000" with sc
 
 test "a store from before U.S. was one word answers no search until it's published again"
     with scenarios {
-  scenarios.run(program.main, autostart: false, () => {
+  on_empty_machine(() => {
     write_file("s/generation", trade_sample_in_format_3)
     expect run_command("search s US").exit_code == 1
     expect_output("edit s", "published generation 2: 4 cards\n", input: "publish")
@@ -273,7 +273,7 @@ test "a store from before U.S. was one word answers no search until it's publish
 test "the cards and scores are the same whichever way a card or a search is written"
     with scenarios {
   (us, thousand) = (each("US", "U.S.", "u.s"), each("1000", "1,000"))
-  scenarios.run(program.main, autostart: false, () => {
+  on_empty_machine(() => {
     publish("s", ["The {us} sent {thousand} ships", "{us}-China", "1,000,000 ships"])
     publish("plain", ["The US sent 1000 ships", "US-China", "1000000 ships"])
     for form in [
