@@ -1,5 +1,5 @@
 import server/scenarios { run_command }
-import ./commands/machine { on_empty_machine, printed }
+import ./commands/machine { printed, search, with_store }
 
 const sample = """
   add arms
@@ -22,23 +22,7 @@ const sample = """
   citation: Lindqvist, Trade Quarterly, 2023
   > The US paid for a trade war with higher prices.
 
-  publish
-
   """
-
-fn with_sample(scene: fn()) {
-  on_empty_machine(() => {
-    expect run_command("edit s", input: sample) == printed("published generation 1: 4 cards\n")
-    scene()
-  })
-}
-
-// What a search prints. It has to succeed, with no warning.
-fn search(arguments: Str) -> Text {
-  result = run_command("search s {arguments}")
-  expect result.exit_code == 0 and result.stderr == ""
-  result.stdout
-}
 
 test "the twenty words are filler, however they're spelled" {
   twenty = "a an and are as at be by for from in is of on or that the to was with"
@@ -55,7 +39,7 @@ test "no other word is, nor one with a star or a label, nor a phrase" {
 }
 
 test "a sentence prints what it would without its filler" with scenarios {
-  with_sample(() => {
+  with_store(sample, () => {
     expect search("the risk of a war") == search("risk war")
     expect search("the risk of a war") == """
       1. arms (score 1.5414)
@@ -74,7 +58,7 @@ test "a sentence prints what it would without its filler" with scenarios {
 }
 
 test "filler isn't needed by --all, and isn't marked" with scenarios {
-  with_sample(() => {
+  with_store(sample, () => {
     expect search("Was THE risk of, à war --all --context") == """
       1. arms (score 1.5414)
          Arms races raise war risk
@@ -91,14 +75,14 @@ test "filler isn't needed by --all, and isn't marked" with scenarios {
 }
 
 test "filler doesn't choose the excerpt, even as the rarest term" with scenarios {
-  with_sample(() => {
+  with_store(sample, () => {
     expect search("was war --context") == search("war --context")
     expect search("was* war --context").contains("> It **was** the calm")
   })
 }
 
 test "small words that matter in a debate are looked for" with scenarios {
-  with_sample(() => {
+  with_store(sample, () => {
     expect search("who is not with us") == """
       1. trade (score 2.6530)
          Tariffs do not work
@@ -113,7 +97,7 @@ test "small words that matter in a debate are looked for" with scenarios {
 }
 
 test "a star or a label shows that the word is meant" with scenarios {
-  with_sample(() => {
+  with_store(sample, () => {
     expect search("summary:the the* of --limit 2") == """
       1. deter (score 1.3647)
          The bomb keeps the peace
@@ -128,7 +112,7 @@ test "a star or a label shows that the word is meant" with scenarios {
 }
 
 test "--not rules out a filler word like any other" with scenarios {
-  with_sample(() => {
+  with_store(sample, () => {
     expect search("war --not the --not fog") == search("war --not the")
     expect search("a war --not the") == """
       1. arms (score 0.5237)
@@ -141,7 +125,7 @@ test "--not rules out a filler word like any other" with scenarios {
 }
 
 test "a search of nothing but filler looks for all of it" with scenarios {
-  with_sample(() => {
+  with_store(sample, () => {
     expect search("was of --context").contains("> It **was** the calm **of** a long")
     expect search("of the --all --not sea") == """
       1. deter (score 1.4642)
@@ -154,11 +138,11 @@ test "a search of nothing but filler looks for all of it" with scenarios {
 }
 
 test "filler is ignored even if the other terms match nothing" with scenarios {
-  with_sample(() => { expect search("the fog") == "0 of 0 matches\n" })
+  with_store(sample, () => { expect search("the fog") == "0 of 0 matches\n" })
 }
 
 test "a phrase keeps its filler" with scenarios {
-  with_sample(() => {
+  with_store(sample, () => {
     expect search(each(`"risk of war"`, `"level in the sea"`, "war-the")) == "0 of 0 matches\n"
     expect search(`the "level of the sea" --context`).contains("> The **level of the sea** is")
     expect search(`"of a" war --all --context`).ends_with(
@@ -168,13 +152,13 @@ test "a phrase keeps its filler" with scenarios {
 }
 
 test "cards keep all of their words" with scenarios {
-  with_sample(() => {
+  with_store(sample, () => {
     expect run_command("status s") == printed("generation 1: 4 cards, 93 words\n")
   })
 }
 
 test "the help says that filler is ignored" with scenarios {
-  with_sample(() => {
+  with_store(sample, () => {
     help = run_command(each("--help", "search --help")).stdout
     expect help.contains("filler such as the, of and a is ignored")
   })

@@ -8,7 +8,7 @@ import unicode
 import server/scenarios {
   check_all_or_nothing, check_concurrent, read_file_bytes, run_command, write_file,
 }
-import ./commands/machine { damaged, failed, on_empty_machine, printed }
+import ./commands/machine { damaged, failed, printed, publish, with_generation_file }
 import ./words
 
 const format_1: [u8] = embed "golden/format-1"
@@ -35,22 +35,13 @@ fn golden_cards() -> Text {
   List.filled_by(card_count, number => "add {id_of(number)}\n{golden_card(number)}\n").join("")
 }
 
-fn with_store(contents: [u8], scene: fn()) {
-  on_empty_machine(() => {
-    write_file("s/generation", contents)
-    scene()
-  })
-}
-
 // The store s has the golden cards, as they were saved in format 4, or as a publish has brought
 // them up to date from an earlier format.
 fn with_searchable_store(scene: fn(Int)) {
   contents = each(format_1, format_2, format_3, format_4)
   is_upgraded = contents != format_4
-  with_store(contents, () => {
-    if is_upgraded {
-      expect run_command("edit s", input: "publish").exit_code == 0
-    }
+  with_generation_file(contents, () => {
+    if is_upgraded { publish("s") }
 
     scene(if is_upgraded { 3 } else { 2 })
   })
@@ -63,7 +54,7 @@ fn expect_only_match(term: Str, id: Str) {
 
 test "an old store's cards are shown and exported, and that doesn't rewrite it" with scenarios {
   contents = each(format_1, format_2, format_3, format_4)
-  with_store(contents, () => {
+  with_generation_file(contents, () => {
     for number in 0..card_count {
       expect run_command("show s {id_of(number)}") == printed(golden_card(number))
     }
@@ -110,8 +101,8 @@ test "an old store has the statistics and the scores that it always had" with sc
 }
 
 test "this build writes the same file, and can change an old one" with scenarios {
-  with_store(each(format_1, format_2, format_3, format_4), () => {
-    expect run_command("edit t", input: "publish\n{golden_cards()}publish").exit_code == 0
+  with_generation_file(each(format_1, format_2, format_3, format_4), () => {
+    publish("t", "publish\n{golden_cards()}")
     expect read_file_bytes("t/generation") == format_4
 
     for store in ["s", "t"] {
@@ -133,7 +124,7 @@ const outdated = failed(
 test "an earlier format's index answers nothing, and only a publish rewrites the store"
     with scenarios {
   contents = each(format_1, format_2, format_3)
-  with_store(contents, () => {
+  with_generation_file(contents, () => {
     for input in ["", "delete c000\n", "delete fog\npublish\n"] {
       expect run_command("edit s", input: input).exit_code == Int(not input.is_empty())
     }
@@ -149,14 +140,14 @@ test "an earlier format's index answers nothing, and only a publish rewrites the
 test "whatever fails during an upgrade, the store is the old one or the new" with scenarios {
   set_time_limit(360s)
   reads: List<Text> = ["status s", "check s", "export s", "search s sea-level"]
-  with_store(
+  with_generation_file(
     each(format_1, format_2, format_3),
     () => check_all_or_nothing("edit s", input: "publish", reads: reads),
   )
 }
 
 test "two coaches can upgrade a store at once" with scenarios {
-  with_store(each(format_1, format_2, format_3), () => {
+  with_generation_file(each(format_1, format_2, format_3), () => {
     check_concurrent(
       "edit s",
       "edit s",
@@ -176,7 +167,7 @@ test "a store with another format's mark is refused, and left as it is" with sce
     "evidence cards: 5th format\n",
   )
   other = format_1.replace("evidence cards 1\n", mark)
-  with_store(other, () => {
+  with_generation_file(other, () => {
     command = each("search s only100", "export s", "export s --rescue", "edit s")
     expect run_command(command, input: "publish") == damaged
     expect read_file_bytes("s/generation") == other
@@ -186,7 +177,7 @@ test "a store with another format's mark is refused, and left as it is" with sce
 test "no damaged byte makes one format's mark into another's" with scenarios {
   intact = each(format_1, format_2, format_3, format_4)
   other = each(format_1, format_2, format_3, format_4)
-  with_store(intact, () => {
+  with_generation_file(intact, () => {
     for at in 0..=intact.find_or_end('\n') {
       if intact[at] == other[at] { continue }
 

@@ -4,27 +4,12 @@ import server/scenarios {
   CommandResult, check_all_or_nothing, check_concurrent, read_file_bytes, run_command,
   start_command, wait_for, write_file,
 }
-import ./commands/machine { damaged, failed, on_empty_machine, printed }
-
-fn card(verb: Str, id: Str, passage: Str) -> Text {
-  "{verb} {id}\nsummary: About {id}\ncitation: Ng 2020\n> {passage}\n"
-}
-
-const first_cards = card("add", "ice", "Sea ice melts, and melts fast.")
-  + card("add", "sea", "The sea level rises.")
-  + card("add", "war", "A trade war at sea level.")
-
-// The store s starts with `first_cards`, as generation 1.
-fn with_store(scene: fn()) {
-  on_empty_machine(() => {
-    expect run_command("edit s", input: "{first_cards}publish\n")
-      == printed("published generation 1: 3 cards\n")
-    scene()
-  })
+import ./commands/machine {
+  card, cards, damaged, failed, first_cards, found, on_empty_machine, printed, publish, with_store,
 }
 
 test "each publish makes the next generation" with scenarios {
-  with_store(() => {
+  with_store(first_cards, () => {
     expect run_command("status s") == printed("generation 1: 3 cards, 28 words\n")
 
     write_file("changes", "delete ice\ndelete war\npublish\r\ndelete sea\r\npublish")
@@ -35,7 +20,7 @@ test "each publish makes the next generation" with scenarios {
 }
 
 test "one bad change stops those around it from being published" with scenarios {
-  with_store(() => {
+  with_store(first_cards, () => {
     before = read_file_bytes("s/generation")
     for (bad_change, message) in [
       ("delete fog", "there's no card fog"),
@@ -52,7 +37,7 @@ test "one bad change stops those around it from being published" with scenarios 
 }
 
 test "a mistake stops an edit, and what it published before that stays" with scenarios {
-  with_store(() => {
+  with_store(first_cards, () => {
     expect run_command(
       "edit s",
       input: "delete ice\npublish\ndelete fog\npublish\ndelete war\npublish",
@@ -68,7 +53,7 @@ test "a mistake stops an edit, and what it published before that stays" with sce
 
 test "a line in a card that may be a passage's or a comment is refused, with how to write each"
     with scenarios {
-  with_store(() => {
+  with_store(first_cards, () => {
     before = read_file_bytes("s/generation")
     expect run_command("edit s", input: "{card("add", "dry", "Drought is the\n#1 cause")}publish")
       == failed(1, "line 5: start a passage's line with '> ', or a comment in a card with '# '")
@@ -84,7 +69,7 @@ test "an input with no changes doesn't even make a store" with scenarios {
 }
 
 test "changes with no publish after them are dropped" with scenarios {
-  with_store(() => {
+  with_store(first_cards, () => {
     expect run_command("edit s", input: "delete ice\n")
       == failed(1, "line 1: no publish follows this change, so it and any after it were dropped")
     expect run_command("edit s", input: "publish\n") == printed("published generation 2: 3 cards\n")
@@ -92,7 +77,7 @@ test "changes with no publish after them are dropped" with scenarios {
 }
 
 test "a damaged store is reported, and is never taken for an empty one" with scenarios {
-  with_store(() => {
+  with_store(first_cards, () => {
     write_file("s/generation", "")
     expect run_command("status s") == damaged
     expect run_command("edit s", input: "publish\n") == damaged
@@ -109,19 +94,8 @@ test "a missing store or file, and a wrong command line" with scenarios {
   })
 }
 
-// The ids that a search prints, in order.
-fn found(arguments: Str) -> List<Text> {
-  result = run_command("search s {arguments}")
-  expect result.exit_code == 0
-  result.stdout.lines().filter_map(line => if line.contains("(score") {
-    line.words().get(1).map(id => copy id)
-  } else {
-    none
-  })
-}
-
 test "a search prints the best cards first, and how many match" with scenarios {
-  with_store(() => {
+  with_store(first_cards, () => {
     expect run_command("search s melts trade") == printed("""
       1. ice (score 1.3221)
          About ice
@@ -141,9 +115,9 @@ test "the best ten are shown, and a tie goes by id and not by when a card was ad
     with scenarios {
   ids = ["A", "B", "a", "a-1", "a.1", "a1", "a10", "a2", "a_1", "b", "c"]
   adds = ids.reversed().map(id => "add {id}\nsummary: s\ncitation: c\n> fog\n").join("")
-  with_store(() => {
+  with_store(first_cards, () => {
     best = "add z\nsummary: fog\ncitation: c\n> fog\n"
-    expect run_command("edit s", input: "{adds}{best}publish").exit_code == 0
+    publish("s", adds + best)
     expect found("fog").join(" ") == "z A B a a-1 a.1 a1 a10 a2 a_1"
     expect run_command("search s fog").stdout.ends_with("\n10 of 12 matches\n")
     expect found("a10").is_empty()  // An id isn't searched.
@@ -151,7 +125,7 @@ test "the best ten are shown, and a tie goes by id and not by when a card was ad
 }
 
 test "an argument with several words is a phrase" with scenarios {
-  with_store(() => {
+  with_store(first_cards, () => {
     expect found("sea level") == ["sea", "war", "ice"]
     expect found(each(`"sea level"`, "SEA-LEVEL")) == ["sea", "war"]
     expect found(each(`"level sea"`, `"sea rises"`)).is_empty()
@@ -159,7 +133,7 @@ test "an argument with several words is a phrase" with scenarios {
 }
 
 test "a phrase is found in any field, but doesn't cross fields or cards" with scenarios {
-  with_store(() => {
+  with_store(first_cards, () => {
     expect found("about-war") == ["war"]
     expect found("ng-2020").size == 3
     expect found("war-ng 2020-sea fast-about").is_empty()
@@ -169,8 +143,8 @@ test "a phrase is found in any field, but doesn't cross fields or cards" with sc
 test "the end of a very long field is found and counted, in each field" with scenarios {
   long = List.filled_by(5000, n => "w{n}").join(" ")
   lines = "add long\nsummary: {long} one\ncitation: {long} two\n> {long}\n> three\n"
-  with_store(() => {
-    expect run_command("edit s", input: "{lines}publish").exit_code == 0
+  with_store(first_cards, () => {
+    publish("s", lines)
     expect run_command("status s") == printed("generation 2: 4 cards, 15,031 words\n")
     expect found("--all w4999-one w4999-two w4999-three") == ["long"]
     expect found("melts") == ["ice"] and found("trade") == ["war"]
@@ -178,7 +152,7 @@ test "the end of a very long field is found and counted, in each field" with sce
 }
 
 test "--all needs every term, and a repeated term counts once" with scenarios {
-  with_store(() => {
+  with_store(first_cards, () => {
     expect found("--all sea-level war") == ["war"]
     expect found("--all sea fog").is_empty()
     expect run_command("search s war sea War") == run_command("search s sea war")
@@ -186,15 +160,15 @@ test "--all needs every term, and a repeated term counts once" with scenarios {
 }
 
 test "a search needs words, and room for a result" with scenarios {
-  with_store(() => {
+  with_store(first_cards, () => {
     expect run_command("search s sea ?") == failed(2, "the term '?' has no words in it")
     expect run_command(each("search s", "search s sea -n 0")).exit_code == 2
   })
 }
 
 test "show prints a card's latest text" with scenarios {
-  with_store(() => {
-    _ = run_command("edit s", input: "{card("replace", "ice", "One\n>\n> Two")}delete war\npublish")
+  with_store(first_cards, () => {
+    publish("s", "{card("replace", "ice", "One\n>\n> Two")}delete war\n")
     expect run_command("show s ice")
       == printed("summary: About ice\ncitation: Ng 2020\n> One\n>\n> Two\n")
     expect run_command("show s war") == failed(1, "there's no card war")
@@ -202,7 +176,7 @@ test "show prints a card's latest text" with scenarios {
 }
 
 test "an export fills a new store with the same cards" with scenarios {
-  with_store(() => {
+  with_store(first_cards, () => {
     exported = run_command("export s").stdout
     expect exported == "{first_cards.replace("\nadd", "\n\nadd")}\npublish\n"
     expect run_command("edit t", input: exported).exit_code == 0
@@ -223,7 +197,7 @@ const reads: List<Text> = [
 ]
 
 test "whatever fails during a publish, the store has the old generation or the new" with scenarios {
-  with_store(() => check_all_or_nothing("edit s", input: second_changes, reads: reads))
+  with_store(first_cards, () => check_all_or_nothing("edit s", input: second_changes, reads: reads))
 }
 
 test "whatever fails during the first publish, the store is empty or whole" with scenarios {
@@ -233,7 +207,7 @@ test "whatever fails during the first publish, the store is empty or whole" with
 }
 
 test "a kill drops the changes since the last publish" with scenarios {
-  with_store(() => {
+  with_store(first_cards, () => {
     session = start_command("edit s")
     session.type_text("delete ice\npublish\n")
     wait_for(1m, () => session.stdout() == "published generation 2: 2 cards\n")
@@ -254,7 +228,7 @@ test "a kill drops the changes since the last publish" with scenarios {
 
 test "two coaches who publish at once act as if they took turns" with scenarios {
   other_changes = each("delete war\npublish\n", "delete sea\npublish\n")
-  with_store(() => {
+  with_store(first_cards, () => {
     check_concurrent(
       "edit s",
       "edit s",
@@ -267,12 +241,11 @@ test "two coaches who publish at once act as if they took turns" with scenarios 
 
 test "a session's changes are made to the newest generation, and not the one that it saw"
     with scenarios {
-  with_store(() => {
+  with_store(first_cards, () => {
     session = start_command("edit s")
     session.type_text("publish\n{card("replace", "sea", "Later.")}")
     wait_for(1m, () => session.stdout() == "published generation 2: 3 cards\n")
-    other = "{card("replace", "sea", "Earlier.")}{card("add", "fog", "Fog.")}delete war\npublish"
-    expect run_command("edit s", input: other).exit_code == 0
+    publish("s", "{card("replace", "sea", "Earlier.")}{card("add", "fog", "Fog.")}delete war\n")
 
     session.type_text("publish\ndelete war\npublish\n")
     expect session.wait_for_exit(1m) == 1
@@ -295,7 +268,7 @@ test "two coaches can start the same store at once" with scenarios {
 
 test "a reader beside a publish sees one whole generation" with scenarios {
   reader = reads.get(each(0..=reads.size)) else "export s --rescue"
-  with_store(() => {
+  with_store(first_cards, () => {
     if each(true, false) {
       check_concurrent(reader, "edit s", reads: reads, second_input: second_changes)
     } else {
@@ -307,7 +280,7 @@ test "a reader beside a publish sees one whole generation" with scenarios {
 fn file_names() -> List<Text> { scenarios.main_host().edit_disk(disk => disk.files.keys()) }
 
 test "the next command removes the file that a killed publish was writing" with scenarios {
-  with_store(() => {
+  with_store(first_cards, () => {
     scenarios.set_disk_fault(:slow(1s))
     session = start_command("edit s", piped_input: second_changes.bytes)
     wait_for(1m, () => file_names().size == 2)
@@ -322,7 +295,7 @@ test "the next command removes the file that a killed publish was writing" with 
 }
 
 test "with any byte damaged, check says so, and no command prints anything wrong" with scenarios {
-  with_store(() => {
+  with_store(first_cards, () => {
     expect run_command("check s") == printed("generation 1 is intact\n")
     intact = read_file_bytes("s/generation") else panic("the store has no file")
     answers = reads.map(command => run_command(command))
@@ -339,9 +312,9 @@ test "with any byte damaged, check says so, and no command prints anything wrong
 
 test "with any byte damaged, a publish keeps every card as it was, or saves nothing"
     with scenarios {
-  with_store(() => {
+  with_store(first_cards, () => {
     intact = read_file_bytes("s/generation") else panic("the store has no file")
-    expect run_command("edit s", input: "publish").exit_code == 0
+    publish("s")
     next = read_file_bytes("s/generation")
 
     for at in 0..intact.size {
@@ -359,7 +332,7 @@ test "with any byte damaged, a publish keeps every card as it was, or saves noth
 }
 
 test "a publish on a full disk isn't called published" with scenarios {
-  with_store(() => {
+  with_store(first_cards, () => {
     scenarios.set_disk_fault(:full)
     expect run_command("edit s", input: second_changes)
       == failed(3, "generation 2 may not have been published: s/generation: the disk is full")
@@ -369,7 +342,7 @@ test "a publish on a full disk isn't called published" with scenarios {
 }
 
 test "a generation that status shows after a failed publish survives a power cut" with scenarios {
-  with_store(() => {
+  with_store(first_cards, () => {
     scenarios.set_disk_fault(:error_after(2))  // The last sync fails, just after the rename.
     expect run_command("edit s", input: second_changes).stderr.contains("may not have been")
     scenarios.set_disk_fault(:ok)
@@ -383,7 +356,7 @@ test "a generation that status shows after a failed publish survives a power cut
 test "however a publish ends, the generation that status or check then names is there to stay"
     with scenarios {
   command = each("status s", "check s")
-  with_store(() => {
+  with_store(first_cards, () => {
     _ = simulate(only: [:crash, :error], () => run_command("edit s", input: second_changes))
     confirmed = run_command(command)
     expect confirmed.exit_code == 0
@@ -394,7 +367,7 @@ test "however a publish ends, the generation that status or check then names is 
 }
 
 test "a disk that won't sync confirms nothing, but its cards can still be read" with scenarios {
-  with_store(() => {
+  with_store(first_cards, () => {
     readers = ["export s", "show s ice", "search s sea"]
     answers = readers.map(command => run_command(command))
     scenarios.set_disk_fault(:error_after(0))
@@ -405,7 +378,7 @@ test "a disk that won't sync confirms nothing, but its cards can still be read" 
 }
 
 test "a store that can't be written to can be read by every command" with scenarios {
-  with_store(() => {
+  with_store(first_cards, () => {
     answers = reads.map(command => run_command(command))
     scenarios.main_host().run_function(() => {
       file_details.chmod("s/generation", 0o444)
@@ -418,13 +391,13 @@ test "a store that can't be written to can be read by every command" with scenar
 }
 
 test "a publish repairs damage to a word in the index" with scenarios {
-  with_store(() => {
+  with_store(first_cards, () => {
     var contents = read_file_bytes("s/generation") else panic("the store has no file")
     contents[contents.find_all_bytes("trade").last() else panic("the word isn't there")] = 'x'
     write_file("s/generation", contents)
     expect run_command("search s trade") == damaged
 
-    expect run_command("edit s", input: "publish").exit_code == 0
+    publish("s")
     expect found("trade") == ["war"]
   })
 }
@@ -436,24 +409,17 @@ test "a store that isn't a folder is reported once" with scenarios {
   })
 }
 
-// The store s has just these cards, each an id and a passage.
-fn with_passages(passages: [(Str, Str)], scene: fn()) {
-  adds = passages.map(((id, passage)) => card("add", id, passage)).join("")
-  on_empty_machine(() => {
-    expect run_command("edit s", input: "{adds}publish").exit_code == 0
-    scene()
-  })
-}
-
 test "an author is found from an English keyboard" with scenarios {
-  with_passages([("a", "Bjørn"), ("b", "Wałęsa"), ("c", "Bjorn")], () => {
+  adds = cards([("a", "Bjørn"), ("b", "Wałęsa"), ("c", "Bjorn")])
+  with_store(adds, () => {
     expect found(each("bjorn", "BJØRN")) == ["a", "c"]
     expect found("walesa") == ["b"]
   })
 }
 
 test "a phrase doesn't skip a Roman numeral or a fraction" with scenarios {
-  with_passages([("a", "World War Ⅱ began"), ("b", "In WWⅡ seas rose 1½ feet")], () => {
+  adds = cards([("a", "World War Ⅱ began"), ("b", "In WWⅡ seas rose 1½ feet")])
+  with_store(adds, () => {
     expect found("war-began 1-feet").is_empty()
     expect found("war-ii") == ["a"]
     expect found(each("wwii", `"rose 1 1/2 feet"`)) == ["b"]
@@ -461,13 +427,15 @@ test "a phrase doesn't skip a Roman numeral or a fraction" with scenarios {
 }
 
 test "a word is found whether its letter is one character or is typed out" with scenarios {
-  with_passages([("a", "la coŀlecció"), ("b", "la col·lecció")], () => {
+  adds = cards([("a", "la coŀlecció"), ("b", "la col·lecció")])
+  with_store(adds, () => {
     expect found(each("col·lecció", "coŀlecció", `"la col leccio"`)) == ["a", "b"]
   })
 }
 
 test "a star stands for every word that begins that way, and for no other" with scenarios {
-  with_passages([("a", "war"), ("b", "warm wars"), ("c", "wa postwar was"), ("d", "wom*n")], () => {
+  adds = cards([("a", "war"), ("b", "warm wars"), ("c", "wa postwar was"), ("d", "wom*n")])
+  with_store(adds, () => {
     expect found("war*") == ["b", "a"]
     expect found("war") == ["a"]
     expect found(each("wom-n", "wom*-n*")) == ["d"]  // In a card, a star is punctuation.
@@ -476,8 +444,8 @@ test "a star stands for every word that begins that way, and for no other" with 
 }
 
 test "however many words fit a star, none is dropped" with scenarios {
-  numbered = List.filled_by(700, n => ("c{n}", "v{n} w{n} x{n}"))
-  with_passages(numbered.map(card => (card.0[..], card.1[..])), () => {
+  numbered = List.filled_by(700, n => card("add", "c{n}", "v{n} w{n} x{n}"))
+  with_store(numbered.join(""), () => {
     expect found(each("w*", "v*-w*-x*") + " -n 999").size == 700
     expect found("w1* -n 999").size == 111
   })
@@ -485,14 +453,14 @@ test "however many words fit a star, none is dropped" with scenarios {
 
 test "a star that doesn't end a word is refused" with scenarios {
   term = each("*ism", "wom*n", "war *", "*")
-  with_store(() => {
+  with_store(first_cards, () => {
     expect run_command("search s war \"{term}\"")
       == failed(2, "the term '{term}' has a * that isn't at the end of a word")
   })
 }
 
 test "a label keeps a term to one part" with scenarios {
-  with_store(() => {
+  with_store(first_cards, () => {
     expect found(each("summary:sea", `"Summary:about se*"`)) == ["sea"]
     expect found("passage:sea").size == 3 and found("CITATION:ng-2020").size == 3
     expect found("citation:sea passage:ng summary:level").is_empty()
@@ -502,7 +470,7 @@ test "a label keeps a term to one part" with scenarios {
 }
 
 test "terms count once only if they have the same part, words and stars" with scenarios {
-  with_store(() => {
+  with_store(first_cards, () => {
     expect run_command("search s summary:war* SUMMARY:(War*)")
       == run_command("search s summary:war*")
     expect run_command("search s trade").stdout.starts_with("1. war (score 0.9530)")
@@ -513,7 +481,7 @@ test "terms count once only if they have the same part, words and stars" with sc
 
 test "--not leaves out a card that has any of its terms, before the limit and the count"
     with scenarios {
-  with_store(() => {
+  with_store(first_cards, () => {
     expect found("sea --not trade --not summary:ic*") == ["sea"]
     expect found("sea --not level-sea --not citation:sea") == found("sea")
     expect found("--not=-trade --all sea level") == ["sea"]
@@ -526,7 +494,7 @@ test "--not leaves out a card that has any of its terms, before the limit and th
 }
 
 test "--not needs a proper term, and another to search for" with scenarios {
-  with_store(() => {
+  with_store(first_cards, () => {
     expect run_command("search s sea --not *ism")
       == failed(2, "the term '*ism' has a * that isn't at the end of a word")
     expect run_command("search s sea --not passage:")
@@ -540,7 +508,8 @@ test "--not needs a proper term, and another to search for" with scenarios {
 test "a term's rarity for an excerpt counts the cards that are ruled out, and every part"
     with scenarios {
   far = " x".repeat(9)
-  with_passages([("a", "war{far} ice"), ("war", "fog"), ("b", "fog war"), ("c", "ice")], () => {
+  adds = cards([("a", "war{far} ice"), ("war", "fog"), ("b", "fog war"), ("c", "ice")])
+  with_store(adds, () => {
     expect run_command("search s war ice --all --not fog --context").stdout.lines()[3]
       == "   > ...{" x".repeat(8)} **ice**"
   })

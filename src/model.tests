@@ -1,7 +1,7 @@
 // Runs random changes and searches through the real main, and through a slow model of the spec that
 // has no index: it keeps the published cards in a Map, and reads them all for every search.
 import server/scenarios { CommandResult, read_file_bytes, run_command }
-import ./commands/machine { on_empty_machine, printed }
+import ./commands/machine { on_empty_machine, printed, publish }
 
 // With so few, changes often name the same card, and phrases often match.
 type Id = a | b | c | d
@@ -160,14 +160,14 @@ test "after any history, a search agrees with the model and with a fresh store" 
 ) with scenarios {
   on_empty_machine(() => {
     var published = Map<Id, Card>(), publish_count = 1
-    expect run_command("edit s", input: "publish").exit_code == 0
+    publish("s")
 
     for session in sessions {
       var cards = copy published
       input = make_changes(edit cards, session.changes)
       match session.ending {
         :publish => {
-          expect run_command("edit s", input: "{input}publish").exit_code == 0
+          publish("s", input)
           published = cards
           publish_count += 1
         }

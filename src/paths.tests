@@ -3,7 +3,7 @@ import file_details
 import io
 import sim
 import server/scenarios { CommandResult, check_concurrent, run_command }
-import ./commands/machine { failed, on_empty_machine, printed }
+import ./commands/machine { card, failed, on_empty_machine, printed, publish }
 
 // Does what a coach might in a shell.
 fn by_hand(work: fn() fails io.Error) {
@@ -11,10 +11,8 @@ fn by_hand(work: fn() fails io.Error) {
 }
 
 fn add_card(store: Str, id: Str) -> CommandResult {
-  run_command("edit {store}", input: "add {id}\nsummary: s\ncitation: c\n> p\npublish\n")
+  run_command("edit {store}", input: "{card("add", id, "p")}publish\n")
 }
-
-fn make_store(store: Str, id: Str) { expect add_card(store, id).exit_code == 0 }
 
 fn ids_in(store: Str) -> List<Text> {
   run_command("export {store}").stdout
@@ -42,10 +40,10 @@ fn publish_late<T: Owned>(
 
 test "a new store survives a publish to the one that it took the place of" with scenarios {
   on_empty_machine(() => {
-    make_store("s", "old")
+    publish("s", card("add", "old", "p"))
     _ = publish_late("s", each(1..=many_operations), () => {
       by_hand(() => io.rename("s", "archive"))
-      make_store("s", "new")
+      publish("s", card("add", "new", "p"))
     }) else return
 
     expect ids_in("s").has("new") and not ids_in("s").has("old")
@@ -55,8 +53,8 @@ test "a new store survives a publish to the one that it took the place of" with 
 test "a publish is refused, and changes nothing, if the store's file is a link" with scenarios {
   target = each<Path>("2027/generation", "2027", "missing", "../outside/generation")
   on_empty_machine(() => {
-    make_store("team/2027", "a")
-    make_store("outside", "b")
+    publish("team/2027", card("add", "a", "p"))
+    publish("outside", card("add", "b", "p"))
     by_hand(() => file_details.make_symlink(target, "team/generation"))
     before = all_files()
 
@@ -68,13 +66,13 @@ test "a publish is refused, and changes nothing, if the store's file is a link" 
 
 test "a link to a whole store takes a publish, and a link to its file can be read" with scenarios {
   on_empty_machine(() => {
-    make_store("team/2027", "a")
+    publish("team/2027", card("add", "a", "p"))
     by_hand(() => {
       file_details.make_symlink("team/2027", "current")
       file_details.make_symlink("2027/generation", "team/generation")
     })
 
-    make_store("current", "b")
+    publish("current", card("add", "b", "p"))
     expect ids_in(each("team/2027", "current", "team")) == ["a", "b"]
   })
 }
@@ -82,7 +80,7 @@ test "a link to a whole store takes a publish, and a link to its file can be rea
 test "a publish takes any spelling of a store's path" with scenarios {
   store = each("s/.", "s/", "s/./", "s/./.", "s//", "./s", "s/../s")
   on_empty_machine(() => {
-    make_store("s", "a")
+    publish("s", card("add", "a", "p"))
     expect add_card(store, "b") == printed("published generation 2: 2 cards\n")
     expect ids_in("s") == ["a", "b"]
   })
@@ -90,7 +88,7 @@ test "a publish takes any spelling of a store's path" with scenarios {
 
 test "a first publish takes a path that ends in a dot" with scenarios {
   on_empty_machine(() => {
-    make_store("s/.", "a")
+    publish("s/.", card("add", "a", "p"))
     expect ids_in("s") == ["a"]
   })
 }
@@ -128,7 +126,7 @@ test "wherever a store is, an edit either publishes or leaves every file and fol
 ) with scenarios {
   input = changes.map(change => change.lines).join("") + "publish\n"
   on_empty_machine(() => {
-    make_store("s", "a")
+    publish("s", card("add", "a", "p"))
     by_hand(() => io.make_folders("empty"))
     for store in ["s", "s/new", "new/.", "several/new/folders", "empty/new", "empty"] {
       before = (all_names(), all_files())
@@ -196,8 +194,8 @@ fn Move.make(self) {
 
   match self {
     :archive_and_start_again | :remove_and_start_again | :archive_team =>
-      make_store("team/s", "new")
-    :archive_and_publish_there => make_store("archive/s", "new")
+      publish("team/s", card("add", "new", "p"))
+    :archive_and_publish_there => publish("archive/s", card("add", "new", "p"))
     else => {}
   }
 }
@@ -226,8 +224,8 @@ test "whatever is moved during a publish, its card joins one store or none, and 
     with scenarios {
   move = each(Move.all)
   on_empty_machine(() => {
-    make_store("team/s", "a")
-    make_store("team/other", "b")
+    publish("team/s", card("add", "a", "p"))
+    publish("team/other", card("add", "b", "p"))
     by_hand(() => {
       io.make_folders("archive")
       file_details.make_symlink("s", "team/current")

@@ -1,6 +1,8 @@
 // Damages stores in every format, and runs `export --rescue` on them through the real main.
 import server/scenarios { CommandResult, read_file_bytes, run_command, write_file }
-import ./commands/machine { damaged, on_empty_machine, printed }
+import ./commands/machine {
+  damaged, on_empty_machine, printed, publish, with_generation_file, with_store,
+}
 
 // Each has the cards c000 to c299, which are listed on three pages.
 const format_1: [u8] = embed "golden/format-1"
@@ -100,11 +102,8 @@ test "a rescue goes on past any number of losses, and names them all" with scena
 
 test "whichever byte is damaged, a rescue loses just what was there" with scenarios {
   is_upgraded = each(false, true)
-  on_empty_machine(() => {
-    write_file("s/generation", small_format_1)
-    if is_upgraded {
-      expect run_command("edit s", input: "publish").exit_code == 0
-    }
+  with_generation_file(small_format_1, () => {
+    if is_upgraded { publish("s") }
 
     intact = read_file_bytes("s/generation") else panic("the store has no file")
     cards = exported(intact)
@@ -142,15 +141,14 @@ test "an empty store is rescued whole, and a missing one is refused" with scenar
   on_empty_machine(() => {
     expect run_command("export s --rescue") == run_command("export s")
     expect run_command("export s --rescue").exit_code == 1
-    expect run_command("edit s", input: "publish").exit_code == 0
+    publish("s")
     expect run_command("export s --rescue") == printed("publish\n")
   })
 }
 
 test "a lost card is named in full, however long its id" with scenarios {
   id = "x".repeat(5000)
-  on_empty_machine(() => {
-    _ = run_command("edit s", input: "add {id}\nsummary: s\ncitation: c\n> p\npublish")
+  with_store("add {id}\nsummary: s\ncitation: c\n> p\n", () => {
     var contents = read_file_bytes("s/generation") else panic("the store has no file")
     cards = exported(contents)
     damage_card(edit contents, id)

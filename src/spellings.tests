@@ -1,8 +1,8 @@
 // Runs cards and phrases in many spellings through the real main. Random ones also go through a
 // model that reads them as they'd be typed on an English keyboard.
-import server/scenarios { read_file_bytes, run_command, write_file }
+import server/scenarios { read_file_bytes, run_command }
 import ./helpers { without_stops_and_commas }
-import ./commands/machine { on_empty_machine, printed }
+import ./commands/machine { on_empty_machine, printed, publish, with_generation_file, with_store }
 
 // Pieces are joined with nothing between them, so they meet inside words too.
 table Piece    | written: Str | plain: Str {
@@ -40,13 +40,14 @@ fn plain(pieces: [Piece]) -> Text {
 // The words of `pieces`, with one space before and after each.
 fn spaced(pieces: [Piece]) -> Text { " {plain(pieces).words().list().join(" ")} " }
 
-fn publish(store: Str, passages: [Text]) {
-  var input = ""
+// A card for each passage, whose id is its place. No search here matches its other parts.
+fn numbered_cards(passages: [Text]) -> Text {
+  var adds = ""
   for number, passage in passages {
-    input.add("add {number}\nsummary: s\ncitation: c\n> ({passage})\n")
+    adds.add("add {number}\nsummary: s\ncitation: c\n> ({passage})\n")
   }
 
-  expect run_command("edit {store}", input: "{input}publish").exit_code == 0
+  adds
 }
 
 test "a phrase finds just the cards that have its words, however either is spelled" (
@@ -54,8 +55,8 @@ test "a phrase finds just the cards that have its words, however either is spell
   other: Passage,
 ) with scenarios {
   on_empty_machine(() => {
-    publish("s", passages.map(passage => written(passage)))
-    publish("plain", passages.map(passage => plain(passage)))
+    publish("s", numbered_cards(passages.map(passage => written(passage))))
+    publish("plain", numbered_cards(passages.map(passage => plain(passage))))
 
     first = passages[0]
     for phrase in [first[..], first.first_items(3), first.last_items(2), other.first_items(3)] {
@@ -93,8 +94,6 @@ const sample = """
   citation: Wałęsa, Łódź, 1981
   > World War Ⅱ began, and the coŀlecció rose ½ point.
 
-  publish
-
   """
 
 // What a build that wrote format 1 made of `sample`. Its index has other words than today's.
@@ -125,25 +124,22 @@ fn expect_sample_answers() {
     "1. dikes (score 1.0571)\n{dikes}1 of 1 match\n",
   )
 
-  expect_output("export s", sample)
-  expect_output("export s --rescue", sample)
+  expect_output("export s", "{sample}\npublish\n")
+  expect_output("export s --rescue", "{sample}\npublish\n")
 }
 
 test "cards are found by their plain spellings, and print as they were written" with scenarios {
-  on_empty_machine(() => {
-    expect_output("edit s", "published generation 1: 3 cards\n", input: sample)
-    expect_sample_answers()
-  })
+  with_store(sample, expect_sample_answers)
 }
 
 test "a publish with no changes makes an old store the same as a fresh one" with scenarios {
-  on_empty_machine(() => {
-    write_file("s/generation", sample_in_format_1)
-    expect_output("export s", sample)
+  with_generation_file(sample_in_format_1, () => {
+    expect_output("export s", "{sample}\npublish\n")
     expect_output("edit s", "published generation 2: 3 cards\n", input: "publish")
     expect_sample_answers()
 
-    expect run_command("edit fresh", input: "{sample}publish").exit_code == 0
+    publish("fresh", sample)
+    publish("fresh")
     expect read_file_bytes("s/generation") == read_file_bytes("fresh/generation")
   })
 }
@@ -171,8 +167,6 @@ const trade_sample = """
   summary: Steel is in decline
   citation: Novak, U. S. Steel News, 2016
   > Output fell by 3.5 percent.
-
-  publish
 
   """
 
@@ -250,8 +244,7 @@ fn expect_trade_answers() {
 }
 
 test "US finds U.S., and 1000 finds 1,000, which doesn't find 1,000,000" with scenarios {
-  on_empty_machine(() => {
-    expect_output("edit s", "published generation 1: 4 cards\n", input: trade_sample)
+  with_store(trade_sample, () => {
     expect_output("edit s/.", "published generation 2: 4 cards\n", input: "publish\n")
     expect_trade_answers()
   })
@@ -259,13 +252,13 @@ test "US finds U.S., and 1000 finds 1,000, which doesn't find 1,000,000" with sc
 
 test "a store from before U.S. was one word answers no search until it's published again"
     with scenarios {
-  on_empty_machine(() => {
-    write_file("s/generation", trade_sample_in_format_3)
+  with_generation_file(trade_sample_in_format_3, () => {
     expect run_command("search s US").exit_code == 1
     expect_output("edit s", "published generation 2: 4 cards\n", input: "publish")
     expect_trade_answers()
 
-    expect run_command("edit fresh", input: "{trade_sample}publish").exit_code == 0
+    publish("fresh", trade_sample)
+    publish("fresh")
     expect read_file_bytes("s/generation") == read_file_bytes("fresh/generation")
   })
 }
@@ -274,8 +267,12 @@ test "the cards and scores are the same whichever way a card or a search is writ
     with scenarios {
   (us, thousand) = (each("US", "U.S.", "u.s"), each("1000", "1,000"))
   on_empty_machine(() => {
-    publish("s", ["The {us} sent {thousand} ships", "{us}-China", "1,000,000 ships"])
-    publish("plain", ["The US sent 1000 ships", "US-China", "1000000 ships"])
+    publish("s", numbered_cards([
+      "The {us} sent {thousand} ships",
+      "{us}-China",
+      "1,000,000 ships",
+    ]))
+    publish("plain", numbered_cards(["The US sent 1000 ships", "US-China", "1000000 ships"]))
     for form in [
       "_ #",
       "_ # --all",
