@@ -1,20 +1,18 @@
-// Opens stores that earlier builds published. golden/ has a generation file in each format.
+// Opens stores that earlier builds published. src/golden has a generation file in each format.
 //
 // If a test here fails, the change would misread the stores that coaches already have. Undo it, or
-// choose a new `generation.format_mark`, go on reading the cards of the earlier formats, and add a
-// file that the new build has made from `golden_cards`. Never replace a file.
+// choose a new `generation.format_mark` and go on reading the cards of the earlier formats. Then
+// add a file that the new build has made from `golden_cards`, and raise `golden.latest_format`.
 import crc
 import unicode
 import server/scenarios {
   check_all_or_nothing, check_concurrent, read_file_bytes, run_command, write_file,
 }
+import ./commands/golden {
+  each_earlier_format_file, each_format_file, golden_file, latest_format_file,
+}
 import ./commands/machine { damaged, failed, printed, publish, with_generation_file }
 import ./words
-
-const format_1: [u8] = embed "golden/format-1"
-const format_2: [u8] = embed "golden/format-2"
-const format_3: [u8] = embed "golden/format-3"
-const format_4: [u8] = embed "golden/format-4"
 
 // There are enough cards and words to fill several pages of both directories.
 const card_count = 300
@@ -35,11 +33,11 @@ fn golden_cards() -> Text {
   List.filled_by(card_count, number => "add {id_of(number)}\n{golden_card(number)}\n").join("")
 }
 
-// The store s has the golden cards, as they were saved in format 4, or as a publish has brought
-// them up to date from an earlier format.
+// The store s has the golden cards, as they were saved in the latest format, or as a publish has
+// brought them up to date from an earlier one.
 fn with_searchable_store(scene: fn(Int)) {
-  contents = each(format_1, format_2, format_3, format_4)
-  is_upgraded = contents != format_4
+  contents = each_format_file()
+  is_upgraded = contents != latest_format_file()
   with_generation_file(contents, () => {
     if is_upgraded { publish("s") }
 
@@ -53,7 +51,7 @@ fn expect_only_match(term: Str, id: Str) {
 }
 
 test "an old store's cards are shown and exported, and that doesn't rewrite it" with scenarios {
-  contents = each(format_1, format_2, format_3, format_4)
+  contents = each_format_file()
   with_generation_file(contents, () => {
     for number in 0..card_count {
       expect run_command("show s {id_of(number)}") == printed(golden_card(number))
@@ -101,9 +99,9 @@ test "an old store has the statistics and the scores that it always had" with sc
 }
 
 test "this build writes the same file, and can change an old one" with scenarios {
-  with_generation_file(each(format_1, format_2, format_3, format_4), () => {
+  with_generation_file(each_format_file(), () => {
     publish("t", "publish\n{golden_cards()}")
-    expect read_file_bytes("t/generation") == format_4
+    expect read_file_bytes("t/generation") == latest_format_file()
 
     for store in ["s", "t"] {
       expect run_command("edit {store}", input: "delete c000\npublish").stdout
@@ -123,7 +121,7 @@ const outdated = failed(
 
 test "an earlier format's index answers nothing, and only a publish rewrites the store"
     with scenarios {
-  contents = each(format_1, format_2, format_3)
+  contents = each_earlier_format_file()
   with_generation_file(contents, () => {
     for input in ["", "delete c000\n", "delete fog\npublish\n"] {
       expect run_command("edit s", input: input).exit_code == Int(not input.is_empty())
@@ -141,13 +139,13 @@ test "whatever fails during an upgrade, the store is the old one or the new" wit
   set_time_limit(360s)
   reads: List<Text> = ["status s", "check s", "export s", "search s sea-level"]
   with_generation_file(
-    each(format_1, format_2, format_3),
+    each_earlier_format_file(),
     () => check_all_or_nothing("edit s", input: "publish", reads: reads),
   )
 }
 
 test "two coaches can upgrade a store at once" with scenarios {
-  with_generation_file(each(format_1, format_2, format_3), () => {
+  with_generation_file(each_earlier_format_file(), () => {
     check_concurrent(
       "edit s",
       "edit s",
@@ -166,7 +164,7 @@ test "a store with another format's mark is refused, and left as it is" with sce
     "evidence cards, format 4\n",
     "evidence cards: 5th format\n",
   )
-  other = format_1.replace("evidence cards 1\n", mark)
+  other = golden_file("format-1").replace("evidence cards 1\n", mark)
   with_generation_file(other, () => {
     command = each("search s only100", "export s", "export s --rescue", "edit s")
     expect run_command(command, input: "publish") == damaged
@@ -175,8 +173,8 @@ test "a store with another format's mark is refused, and left as it is" with sce
 }
 
 test "no damaged byte makes one format's mark into another's" with scenarios {
-  intact = each(format_1, format_2, format_3, format_4)
-  other = each(format_1, format_2, format_3, format_4)
+  intact = each_format_file()
+  other = each_format_file()
   with_generation_file(intact, () => {
     for at in 0..=intact.find_or_end('\n') {
       if intact[at] == other[at] { continue }

@@ -1,15 +1,10 @@
 // Damages stores in every format, and runs `export --rescue` on them through the real main.
+// A format's golden file has the cards c000 to c299, which are listed on three pages.
 import server/scenarios { CommandResult, read_file_bytes, run_command, write_file }
+import ./commands/golden { each_format_file, golden_file }
 import ./commands/machine {
   damaged, on_empty_machine, printed, publish, with_generation_file, with_store,
 }
-
-// Each has the cards c000 to c299, which are listed on three pages.
-const format_1: [u8] = embed "golden/format-1"
-const format_2: [u8] = embed "golden/format-2"
-const format_3: [u8] = embed "golden/format-3"
-const format_4: [u8] = embed "golden/format-4"
-const small_format_1: [u8] = embed "golden/format-1-names"
 
 fn run_on(contents: [u8], command: Str) -> CommandResult {
   write_file("s/generation", contents)
@@ -60,7 +55,7 @@ fn damage_page(edit contents: List<u8>, id: Str) {
 
 test "a damaged card stops an export and a publish, and costs a rescue just that card"
     with scenarios {
-  var contents = copy each(format_1, format_2, format_3, format_4)
+  var contents = each_format_file()
   id = each("c000", "c127", "c128", "c299")
   on_empty_machine(() => {
     cards = exported(contents)
@@ -75,7 +70,7 @@ test "a damaged card stops an export and a publish, and costs a rescue just that
 }
 
 test "a damaged page of the list costs just the cards on it" with scenarios {
-  var contents = copy each(format_1, format_2, format_3, format_4)
+  var contents = each_format_file()
   (from, to) = each((0, 128), (128, 256), (256, 300))
   on_empty_machine(() => {
     cards = exported(contents)
@@ -86,7 +81,7 @@ test "a damaged page of the list costs just the cards on it" with scenarios {
 }
 
 test "a rescue goes on past any number of losses, and names them all" with scenarios {
-  var contents = copy each(format_1, format_2, format_3, format_4)
+  var contents = each_format_file()
   on_empty_machine(() => {
     cards = exported(contents)
     ids = cards.keys()
@@ -102,7 +97,7 @@ test "a rescue goes on past any number of losses, and names them all" with scena
 
 test "whichever byte is damaged, a rescue loses just what was there" with scenarios {
   is_upgraded = each(false, true)
-  with_generation_file(small_format_1, () => {
+  with_generation_file(golden_file("format-1-names"), () => {
     if is_upgraded { publish("s") }
 
     intact = read_file_bytes("s/generation") else panic("the store has no file")
@@ -133,6 +128,8 @@ test "whichever byte is damaged, a rescue loses just what was there" with scenar
 test "a file with no table of contents gives a rescue nothing" with scenarios {
   on_empty_machine(() => {
     expect rescue("evidence cards 1\nThe rest of this file was overwritten.\n") == damaged
+
+    format_2 = golden_file("format-2")
     expect rescue(format_2[..each(0, 18, format_2.size / 2, format_2.size - 1)]) == damaged
   })
 }

@@ -2,6 +2,7 @@
 // model that reads them as they'd be typed on an English keyboard.
 import server/scenarios { read_file_bytes, run_command }
 import ./helpers { without_stops_and_commas }
+import ./commands/golden { golden_file }
 import ./commands/machine { on_empty_machine, printed, publish, with_generation_file, with_store }
 
 // Pieces are joined with nothing between them, so they meet inside words too.
@@ -97,7 +98,7 @@ const sample = """
   """
 
 // What a build that wrote format 1 made of `sample`. Its index has other words than today's.
-const sample_in_format_1: [u8] = embed "golden/format-1-names"
+const sample_in_format_1 = golden_file("format-1-names")
 
 fn expect_output(command: Str, stdout: Str, input: Str = "") {
   expect run_command(command, input: input) == printed(stdout)
@@ -171,7 +172,7 @@ const trade_sample = """
   """
 
 // What a build that wrote format 3 made of `trade_sample`. Its index has u and s for "U.S.".
-const trade_sample_in_format_3: [u8] = embed "golden/format-3-trade"
+const trade_sample_in_format_3 = golden_file("format-3-trade")
 
 fn expect_trade_answers() {
   expect_output(
