@@ -12,6 +12,7 @@ import ./commands/golden {
   each_earlier_format_file, each_format_file, golden_file, latest_format_file,
 }
 import ./commands/machine { damaged, failed, printed, publish, with_generation_file }
+import ./helpers { every_char }
 import ./words
 
 // There are enough cards and words to fill several pages of both directories.
@@ -190,8 +191,7 @@ test "no damaged byte makes one format's mark into another's" with scenarios {
 // One card can't have every character. This also notices a new version of Unicode's tables.
 fn checksum_of_words(includes: fn(Char) -> Bool) -> u32 {
   var checksum: u32 = 0
-  for code in 0..=0x10ffff {
-    char = Char.of(u32(code)) else continue
+  for char in every_char() {
     if not includes(char) { continue }
 
     checksum = crc.crc32c(checksum, words.split("{char} a{char}b {char}{char}é").join("|") + "\n")
@@ -206,8 +206,7 @@ test "every character but the full stop is split and folded as it was for format
 
 test "every character is joined at a full stop or a comma as it was for format 4" {
   var checksum: u32 = 0
-  for code in 0..=0x10ffff {
-    char = Char.of(u32(code)) else continue
+  for char in every_char() {
     text = "a{char}b {char}.a.{char} {char},00{char} 1{char}000 1,000{char}"
     checksum = crc.crc32c(checksum, words.split(text).join("|") + "\n")
   }

@@ -2,6 +2,11 @@ import unicode
 import ./index { Fits, Index }
 import ./terms { Pattern }
 
+// All of Unicode, in order.
+pub fn every_char() -> List<Char> {
+  List.filled_by(0x110000, code => code).filter_map(code => Char.of(u32(code)))
+}
+
 // What a generation would read from its file for `phrase`, if it had saved `index`.
 pub fn fits_in(index: Index, phrase: [Pattern]) -> Fits {
   Map.of(phrase, pattern => {

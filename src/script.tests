@@ -1,3 +1,5 @@
+import ./helpers { every_char }
+
 const body = "summary: s\ncitation: c\n> p\n"
 
 // Returns the changes of each `publish`.
@@ -130,13 +132,13 @@ test "wherever a line is, it counts, or is refused, or is plainly blank or a com
 }
 
 test "in a card, a # before any letter or digit is refused, and before anything else is a comment" {
-  for code in 0..=0x10ffff {
-    line = "#{Char.of(u32(code)) else continue} x"
+  for char in every_char() {
+    line = "#{char} x"
     if has_control_character(line) { continue }
 
     var reader = Reader.new()
     _ = reader.read_line("add a")
     is_skipped = (reader.read_line(line) is none) catch _ { false }
-    expect (code, is_skipped) == (code, is_comment_in_card(line))
+    expect (char, is_skipped) == (char, is_comment_in_card(line))
   }
 }

@@ -1,3 +1,5 @@
+import ./helpers { every_char }
+
 // The term in its plainest spelling.
 fn plain(text: Str) -> Text {
   term = parse(text)
@@ -75,14 +77,13 @@ test "a term with no star or label has just the words that a card would" (text: 
 
 test "beside any character, a star ends a word just where a letter would have gone on with it" {
   set_time_limit(120s)
-  for code in 0..=0x10ffff {
-    char = Char.of(u32(code)) else continue
+  for char in every_char() {
     if char == '*' { continue }
 
     // A full stop joins a.q, but it's still no part of a word.
     ends_word = char != '.' and words.split("a{char}q").last() != "q"
-    expect (code, parse_phrase("a{char}*") is not none) == (code, ends_word)
+    expect (char, parse_phrase("a{char}*") is not none) == (char, ends_word)
     stays_apart = words.split("a{char}").first() == "a"
-    expect (code, parse_phrase("a*{char}") is not none) == (code, stays_apart)
+    expect (char, parse_phrase("a*{char}") is not none) == (char, stays_apart)
   }
 }

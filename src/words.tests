@@ -1,4 +1,4 @@
-import ./helpers { without_stops_and_commas }
+import ./helpers { every_char, without_stops_and_commas }
 
 test "punctuation and spaces separate words, and case doesn't count" {
   expect split("Sea-level RISE, by 2100!") == ["sea", "level", "rise", "by", "2100"]
@@ -98,17 +98,16 @@ fn written_out(char: Char) -> Text? {
 }
 
 test "in every script, a word ends at anything but a letter, an accent, a digit or a numeral" {
-  for code in 0..=0x10ffff {
-    char = Char.of(u32(code)) else continue
+  for char in every_char() {
     found = split("a{char}b")
     if written_out(char) is some(text) {
-      expect (code, found) == (code, split("a{text}b"))
+      expect (char, found) == (char, split("a{text}b"))
     } else if char == '.' {
       expect found == ["ab"]
     } else if should_separate(char) {
-      expect (code, found) == (code, ["a", "b"])
+      expect (char, found) == (char, ["a", "b"])
     } else {
-      expect (code, found.size) == (code, 1)
+      expect (char, found.size) == (char, 1)
     }
   }
 }
@@ -117,10 +116,6 @@ test "a long text loses no word, and a long word loses no letter" {
   many = List.filled_by(70_000, n => "w{n}")
   expect split(many.join(" ")) == many
   expect split(each("A", "É").repeat(70_000)).map(word => word.size) == [70_000]
-}
-
-fn every_char() -> List<Char> {
-  List.filled_by(0x110000, code => code).filter_map(code => Char.of(u32(code)))
 }
 
 test "the letters of Europe's Latin alphabets can all be typed on an English keyboard" {
