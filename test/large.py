@@ -2,17 +2,12 @@
 """Runs every command of the built program on 100,000 cards of 200 words each."""
 import filecmp
 import itertools
-import os
 import random
 import subprocess
 
-PROGRAM = os.environ["PROGRAM"]
+from program import PROGRAM, run
+
 CARDS = 100_000
-
-
-def run(*arguments, input=""):
-    command = [PROGRAM, *arguments]
-    return subprocess.run(command, input=input, check=True, capture_output=True, text=True).stdout
 
 
 def found(*terms):

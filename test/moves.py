@@ -6,12 +6,7 @@ import shutil
 import signal
 import subprocess
 
-PROGRAM = os.environ["PROGRAM"]
-
-
-def run(*arguments, input=""):
-    command = [PROGRAM, *arguments]
-    return subprocess.run(command, input=input, check=True, capture_output=True, text=True).stdout
+from program import PROGRAM, run
 
 
 def adds(prefix, count):

@@ -1,16 +1,10 @@
 #!/usr/bin/env python3
 """Searches 30,000 cards of 600 words each for a star that fits a tenth of the text."""
-import os
 import resource
-import subprocess
 
-PROGRAM = os.environ["PROGRAM"]
+from program import run
+
 CARDS = 30_000
-
-
-def run(*arguments, input=""):
-    command = [PROGRAM, *arguments]
-    return subprocess.run(command, input=input, check=True, capture_output=True, text=True).stdout
 
 
 # This counts time on the processor, which a busy machine changes less than time on the clock.
