@@ -6,7 +6,7 @@ import bytes { Bytes }
 import ./blocks { Damaged, Location }
 
 // A saved directory depends on this, so a change needs a new `generation.format_mark`.
-// formats.tests fails if that's forgotten.
+// commands/formats.tests fails if that's forgotten.
 const page_size = 128
 
 pub data Entry { key: Text, location: Location }

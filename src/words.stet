@@ -1,7 +1,7 @@
 // Splits text into words. Cards and searches both go through here, so they always agree.
 //
 // A published index holds these words, so a change here needs a new `generation.format_mark`.
-// formats.tests fails if that's forgotten.
+// commands/formats.tests fails if that's forgotten.
 part proofs/words
 
 import unicode

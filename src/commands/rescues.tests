@@ -1,10 +1,8 @@
 // Damages stores in every format, and runs `export --rescue` on them through the real main.
 // A format's golden file has the cards c000 to c299, which are listed on three pages.
 import server/scenarios { CommandResult, read_file_bytes, run_command, write_file }
-import ./commands/golden { each_format_file, golden_file }
-import ./commands/machine {
-  damaged, on_empty_machine, printed, publish, with_generation_file, with_store,
-}
+import ./golden { each_format_file, golden_file }
+import ./machine { damaged, on_empty_machine, printed, publish, with_generation_file, with_store }
 
 fn run_on(contents: [u8], command: Str) -> CommandResult {
   write_file("s/generation", contents)

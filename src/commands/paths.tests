@@ -3,7 +3,7 @@ import file_details
 import io
 import sim
 import server/scenarios { CommandResult, check_concurrent, run_command }
-import ./commands/machine { card, failed, on_empty_machine, printed, publish }
+import ./machine { card, failed, on_empty_machine, printed, publish }
 
 // Does what a coach might in a shell.
 fn by_hand(work: fn() fails io.Error) {

@@ -8,12 +8,10 @@ import unicode
 import server/scenarios {
   check_all_or_nothing, check_concurrent, read_file_bytes, run_command, write_file,
 }
-import ./commands/golden {
-  each_earlier_format_file, each_format_file, golden_file, latest_format_file,
-}
-import ./commands/machine { damaged, failed, printed, publish, with_generation_file }
-import ./helpers { every_char }
-import ./words
+import ./golden { each_earlier_format_file, each_format_file, golden_file, latest_format_file }
+import ./machine { damaged, failed, printed, publish, with_generation_file }
+import ../helpers { every_char }
+import ../words
 
 // There are enough cards and words to fill several pages of both directories.
 const card_count = 300

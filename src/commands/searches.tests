@@ -1,6 +1,6 @@
 // Runs a debater's searches, with stars, parts, --not and --context, through the real main.
 import server/scenarios
-import ./commands/machine { search, with_store }
+import ./machine { search, with_store }
 
 const sample = """
   add dikes

@@ -1,7 +1,7 @@
 // Runs random changes and searches through the real main, and through a slow model of the spec that
 // has no index: it keeps the published cards in a Map, and reads them all for every search.
 import server/scenarios { CommandResult, read_file_bytes, run_command }
-import ./commands/machine { on_empty_machine, printed, publish }
+import ./machine { on_empty_machine, printed, publish }
 
 // With so few, changes often name the same card, and phrases often match.
 type Id = a | b | c | d

@@ -1,9 +1,9 @@
 // Runs cards and phrases in many spellings through the real main. Random ones also go through a
 // model that reads them as they'd be typed on an English keyboard.
 import server/scenarios { read_file_bytes, run_command }
-import ./helpers { without_stops_and_commas }
-import ./commands/golden { golden_file }
-import ./commands/machine { on_empty_machine, printed, publish, with_generation_file, with_store }
+import ../helpers { without_stops_and_commas }
+import ./golden { golden_file }
+import ./machine { on_empty_machine, printed, publish, with_generation_file, with_store }
 
 // Pieces are joined with nothing between them, so they meet inside words too.
 table Piece    | written: Str | plain: Str {
