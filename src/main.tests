@@ -5,8 +5,9 @@ import server/scenarios {
   start_command, wait_for, write_file,
 }
 import ./commands/machine {
-  card, cards, damaged, failed, first_cards, found, on_empty_machine, printed, publish, with_store,
+  card, cards, damaged, failed, found, on_empty_machine, printed, publish, with_store,
 }
+import ./commands/samples { first_cards }
 
 test "each publish makes the next generation" with scenarios {
   with_store(first_cards, () => {
@@ -91,78 +92,6 @@ test "a missing store or file, and a wrong command line" with scenarios {
     expect run_command("edit s changes") == failed(3, "changes: no such file or folder")
     expect run_command("status").exit_code == 2
     expect run_command("--help").stdout.contains("usage")
-  })
-}
-
-test "a search prints the best cards first, and how many match" with scenarios {
-  with_store(first_cards, () => {
-    expect run_command("search s melts trade") == printed("""
-      1. ice (score 1.3221)
-         About ice
-         Ng 2020
-      2. war (score 0.9530)
-         About war
-         Ng 2020
-      2 of 2 matches
-
-      """)
-    expect run_command("search s melts trade -n 1").stdout.ends_with("Ng 2020\n1 of 2 matches\n")
-    expect run_command("search s fog") == printed("0 of 0 matches\n")
-  })
-}
-
-test "the best ten are shown, and a tie goes by id and not by when a card was added"
-    with scenarios {
-  ids = ["A", "B", "a", "a-1", "a.1", "a1", "a10", "a2", "a_1", "b", "c"]
-  adds = ids.reversed().map(id => "add {id}\nsummary: s\ncitation: c\n> fog\n").join("")
-  with_store(first_cards, () => {
-    best = "add z\nsummary: fog\ncitation: c\n> fog\n"
-    publish("s", adds + best)
-    expect found("fog").join(" ") == "z A B a a-1 a.1 a1 a10 a2 a_1"
-    expect run_command("search s fog").stdout.ends_with("\n10 of 12 matches\n")
-    expect found("a10").is_empty()  // An id isn't searched.
-  })
-}
-
-test "an argument with several words is a phrase" with scenarios {
-  with_store(first_cards, () => {
-    expect found("sea level") == ["sea", "war", "ice"]
-    expect found(each(`"sea level"`, "SEA-LEVEL")) == ["sea", "war"]
-    expect found(each(`"level sea"`, `"sea rises"`)).is_empty()
-  })
-}
-
-test "a phrase is found in any field, but doesn't cross fields or cards" with scenarios {
-  with_store(first_cards, () => {
-    expect found("about-war") == ["war"]
-    expect found("ng-2020").size == 3
-    expect found("war-ng 2020-sea fast-about").is_empty()
-  })
-}
-
-test "the end of a very long field is found and counted, in each field" with scenarios {
-  long = List.filled_by(5000, n => "w{n}").join(" ")
-  lines = "add long\nsummary: {long} one\ncitation: {long} two\n> {long}\n> three\n"
-  with_store(first_cards, () => {
-    publish("s", lines)
-    expect run_command("status s") == printed("generation 2: 4 cards, 15,031 words\n")
-    expect found("--all w4999-one w4999-two w4999-three") == ["long"]
-    expect found("melts") == ["ice"] and found("trade") == ["war"]
-  })
-}
-
-test "--all needs every term, and a repeated term counts once" with scenarios {
-  with_store(first_cards, () => {
-    expect found("--all sea-level war") == ["war"]
-    expect found("--all sea fog").is_empty()
-    expect run_command("search s war sea War") == run_command("search s sea war")
-  })
-}
-
-test "a search needs words, and room for a result" with scenarios {
-  with_store(first_cards, () => {
-    expect run_command("search s sea ?") == failed(2, "the term '?' has no words in it")
-    expect run_command(each("search s", "search s sea -n 0")).exit_code == 2
   })
 }
 
@@ -430,88 +359,6 @@ test "a word is found whether its letter is one character or is typed out" with 
   adds = cards([("a", "la coŀlecció"), ("b", "la col·lecció")])
   with_store(adds, () => {
     expect found(each("col·lecció", "coŀlecció", `"la col leccio"`)) == ["a", "b"]
-  })
-}
-
-test "a star stands for every word that begins that way, and for no other" with scenarios {
-  adds = cards([("a", "war"), ("b", "warm wars"), ("c", "wa postwar was"), ("d", "wom*n")])
-  with_store(adds, () => {
-    expect found("war*") == ["b", "a"]
-    expect found("war") == ["a"]
-    expect found(each("wom-n", "wom*-n*")) == ["d"]  // In a card, a star is punctuation.
-    expect found("2020*-about* a*-n*").is_empty()    // It doesn't stand for the gap between fields.
-  })
-}
-
-test "however many words fit a star, none is dropped" with scenarios {
-  numbered = List.filled_by(700, n => card("add", "c{n}", "v{n} w{n} x{n}"))
-  with_store(numbered.join(""), () => {
-    expect found(each("w*", "v*-w*-x*") + " -n 999").size == 700
-    expect found("w1* -n 999").size == 111
-  })
-}
-
-test "a star that doesn't end a word is refused" with scenarios {
-  term = each("*ism", "wom*n", "war *", "*")
-  with_store(first_cards, () => {
-    expect run_command("search s war \"{term}\"")
-      == failed(2, "the term '{term}' has a * that isn't at the end of a word")
-  })
-}
-
-test "a label keeps a term to one part" with scenarios {
-  with_store(first_cards, () => {
-    expect found(each("summary:sea", `"Summary:about se*"`)) == ["sea"]
-    expect found("passage:sea").size == 3 and found("CITATION:ng-2020").size == 3
-    expect found("citation:sea passage:ng summary:level").is_empty()
-    expect run_command("search s sea summary:")
-      == failed(2, "the term 'summary:' has no words in it")
-  })
-}
-
-test "terms count once only if they have the same part, words and stars" with scenarios {
-  with_store(first_cards, () => {
-    expect run_command("search s summary:war* SUMMARY:(War*)")
-      == run_command("search s summary:war*")
-    expect run_command("search s trade").stdout.starts_with("1. war (score 0.9530)")
-    expect run_command("search s trade trade* passage:trade").stdout
-      .starts_with("1. war (score 2.8589)")
-  })
-}
-
-test "--not leaves out a card that has any of its terms, before the limit and the count"
-    with scenarios {
-  with_store(first_cards, () => {
-    expect found("sea --not trade --not summary:ic*") == ["sea"]
-    expect found("sea --not level-sea --not citation:sea") == found("sea")
-    expect found("--not=-trade --all sea level") == ["sea"]
-    expect run_command("search s sea --not sea") == printed("0 of 0 matches\n")
-
-    // This is the second card's score without --not.
-    expect run_command("search s melts trade sea-ice --not melts -n 1")
-      == printed("1. war (score 0.9530)\n   About war\n   Ng 2020\n1 of 1 match\n")
-  })
-}
-
-test "--not needs a proper term, and another to search for" with scenarios {
-  with_store(first_cards, () => {
-    expect run_command("search s sea --not *ism")
-      == failed(2, "the term '*ism' has a * that isn't at the end of a word")
-    expect run_command("search s sea --not passage:")
-      == failed(2, "the term 'passage:' has no words in it")
-    result =
-      run_command(each("search s --not sea", "search s --not sea --not war", "search s sea --not"))
-    expect result.exit_code == 2 and result.stdout == ""
-  })
-}
-
-test "a term's rarity for an excerpt counts the cards that are ruled out, and every part"
-    with scenarios {
-  far = " x".repeat(9)
-  adds = cards([("a", "war{far} ice"), ("war", "fog"), ("b", "fog war"), ("c", "ice")])
-  with_store(adds, () => {
-    expect run_command("search s war ice --all --not fog --context").stdout.lines()[3]
-      == "   > ...{" x".repeat(8)} **ice**"
   })
 }
 

@@ -37,10 +37,6 @@ pub fn cards(passages: [(Str, Str)]) -> Text {
   passages.map(((id, passage)) => card("add", id, passage)).join("")
 }
 
-pub const first_cards = card("add", "ice", "Sea ice melts, and melts fast.")
-  + card("add", "sea", "The sea level rises.")
-  + card("add", "war", "A trade war at sea level.")
-
 // What a search of the store s prints. It has to succeed, with no warning.
 pub fn search(arguments: Str) -> Text {
   result = run_command("search s {arguments}")
