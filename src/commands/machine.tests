@@ -60,3 +60,6 @@ pub fn failed(exit_code: Int, message: Str) -> CommandResult {
 }
 
 pub const damaged = failed(3, "the generation file is damaged, or is in another format")
+
+// Every file on the machine.
+pub fn file_names() -> List<Text> { scenarios.main_host().edit_disk(disk => disk.files.keys()) }

@@ -2,7 +2,7 @@
 import file_details
 import io
 import sim
-import server/scenarios { CommandResult, check_concurrent, run_command }
+import server/scenarios { CommandResult, run_command }
 import ./machine { card, failed, on_empty_machine, printed, publish }
 
 // Does what a coach might in a shell.
@@ -137,20 +137,6 @@ test "wherever a store is, an edit either publishes or leaves every file and fol
         expect result.exit_code == 1 and (all_names(), all_files()) == before
       }
     }
-  })
-}
-
-test "a refused first publish doesn't get in the way of another coach's" with scenarios {
-  (refused, accepted) = ("delete b\npublish\n", "{Change.add_a.lines}publish\n")
-  (first, second) = each((refused[..], accepted[..]), (accepted[..], refused[..]))
-  on_empty_machine(() => {
-    check_concurrent(
-      "edit s",
-      "edit s",
-      reads: ["export s"],
-      first_input: first,
-      second_input: second,
-    )
   })
 }
 

@@ -28,3 +28,16 @@ pub const war_cards = """
   > Kroenig (2015) is wrong: no nuclear weapon has been used in war since 1945, and the economy gains.
 
   """
+
+// They add one card to `first_cards`, replace one and delete one.
+pub const second_changes = card("add", "fog", "Fog at sea level.")
+  + card("replace", "sea", "The sea is flat.")
+  + "delete ice\npublish\n"
+
+// Between them, these print every card, the statistics and a ranking.
+pub const reads: List<Text> = [
+  "status s",
+  "check s",
+  "export s",
+  "search s sea-level ice fog flat r* summary:war --not trade --context",
+]
