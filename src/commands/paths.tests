@@ -1,9 +1,11 @@
-// Publishes through odd paths and links, and while they change, with the real main.
+// Stores at odd paths or behind links, and paths that change during a publish. test/moves.py also
+// moves stores under the built program.
 import file_details
 import io
 import sim
-import server/scenarios { CommandResult, run_command }
-import ./machine { card, failed, on_empty_machine, printed, publish }
+import server/scenarios { CommandResult, run_command, write_file }
+import ./machine { card, failed, on_empty_machine, printed, publish, with_store }
+import ./samples { first_cards, reads }
 
 // Does what a coach might in a shell.
 fn by_hand(work: fn() fails io.Error) {
@@ -90,6 +92,26 @@ test "a first publish takes a path that ends in a dot" with scenarios {
   on_empty_machine(() => {
     publish("s/.", card("add", "a", "p"))
     expect ids_in("s") == ["a"]
+  })
+}
+
+test "a store that isn't a folder is reported once" with scenarios {
+  on_empty_machine(() => {
+    write_file("s", "notes")
+    expect run_command("status s") == failed(3, "s/generation: it isn't a folder")
+  })
+}
+
+test "a store that can't be written to can be read by every command" with scenarios {
+  with_store(first_cards, () => {
+    answers = reads.map(command => run_command(command))
+    scenarios.main_host().run_function(() => {
+      file_details.chmod("s/generation", 0o444)
+      file_details.chmod("s", 0o555)
+    })
+
+    expect reads.map(command => run_command(command)) == answers
+    expect run_command("edit s", input: "publish").exit_code == 3
   })
 }
 
