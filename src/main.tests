@@ -1,6 +1,7 @@
-// These tests run the real main on a simulated machine.
+// The command line, the help and one tour of every command. commands/ has the other tests of whole
+// commands, in a file for each subject.
 import server/scenarios { CommandResult, run_command, write_file }
-import ./commands/machine { cards, failed, found, on_empty_machine, printed, with_store }
+import ./commands/machine { failed, on_empty_machine, printed }
 
 test "a missing store or file, and a wrong command line" with scenarios {
   on_empty_machine(() => {
@@ -8,30 +9,6 @@ test "a missing store or file, and a wrong command line" with scenarios {
     expect run_command("edit s changes") == failed(3, "changes: no such file or folder")
     expect run_command("status").exit_code == 2
     expect run_command("--help").stdout.contains("usage")
-  })
-}
-
-test "an author is found from an English keyboard" with scenarios {
-  adds = cards([("a", "Bjørn"), ("b", "Wałęsa"), ("c", "Bjorn")])
-  with_store(adds, () => {
-    expect found(each("bjorn", "BJØRN")) == ["a", "c"]
-    expect found("walesa") == ["b"]
-  })
-}
-
-test "a phrase doesn't skip a Roman numeral or a fraction" with scenarios {
-  adds = cards([("a", "World War Ⅱ began"), ("b", "In WWⅡ seas rose 1½ feet")])
-  with_store(adds, () => {
-    expect found("war-began 1-feet").is_empty()
-    expect found("war-ii") == ["a"]
-    expect found(each("wwii", `"rose 1 1/2 feet"`)) == ["b"]
-  })
-}
-
-test "a word is found whether its letter is one character or is typed out" with scenarios {
-  adds = cards([("a", "la coŀlecció"), ("b", "la col·lecció")])
-  with_store(adds, () => {
-    expect found(each("col·lecció", "coŀlecció", `"la col leccio"`)) == ["a", "b"]
   })
 }
 
@@ -46,6 +23,13 @@ test "the help shows the forms of a term, quoted for a shell" with scenarios {
     ] {
       expect help.contains(form)
     }
+  })
+}
+
+test "the help says that filler is ignored" with scenarios {
+  on_empty_machine(() => {
+    help = run_command(each("--help", "search --help")).stdout
+    expect help.contains("filler such as the, of and a is ignored")
   })
 }
 

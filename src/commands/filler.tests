@@ -143,10 +143,3 @@ test "cards keep all of their words" with scenarios {
     expect run_command("status s") == printed("generation 1: 4 cards, 93 words\n")
   })
 }
-
-test "the help says that filler is ignored" with scenarios {
-  with_store(sample, () => {
-    help = run_command(each("--help", "search --help")).stdout
-    expect help.contains("filler such as the, of and a is ignored")
-  })
-}

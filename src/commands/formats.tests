@@ -1,4 +1,4 @@
-// Opens stores that earlier builds published. src/golden has a generation file in each format.
+// Opens and upgrades the stores in src/golden, which has a generation file in each format.
 //
 // If a test here fails, the change would misread the stores that coaches already have. Undo it, or
 // choose a new `generation.format_mark` and go on reading the cards of the earlier formats. Then
@@ -10,6 +10,7 @@ import server/scenarios {
 }
 import ./golden { each_earlier_format_file, each_format_file, golden_file, latest_format_file }
 import ./machine { damaged, failed, printed, publish, with_generation_file }
+import ./spellings { expect_names_answers, expect_trade_answers, names_cards, trade_cards }
 import ../helpers { every_char }
 import ../words
 
@@ -131,6 +132,33 @@ test "an earlier format's index answers nothing, and only a publish rewrites the
     }
 
     expect read_file_bytes("s/generation") == contents
+  })
+}
+
+test "a publish with no changes makes an old store the same as a fresh one" with scenarios {
+  // A build that wrote format 1 made this from `names_cards`. Its words aren't today's.
+  with_generation_file(golden_file("format-1-names"), () => {
+    expect run_command("export s") == printed("{names_cards}\npublish\n")
+    expect run_command("edit s", input: "publish") == printed("published generation 2: 3 cards\n")
+    expect_names_answers()
+
+    publish("fresh", names_cards)
+    publish("fresh")
+    expect read_file_bytes("s/generation") == read_file_bytes("fresh/generation")
+  })
+}
+
+test "a store from before U.S. was one word answers no search until it's published again"
+    with scenarios {
+  // A build that wrote format 3 made this from `trade_cards`. Its index has u and s for "U.S.".
+  with_generation_file(golden_file("format-3-trade"), () => {
+    expect run_command("search s US") == outdated
+    expect run_command("edit s", input: "publish") == printed("published generation 2: 4 cards\n")
+    expect_trade_answers()
+
+    publish("fresh", trade_cards)
+    publish("fresh")
+    expect read_file_bytes("s/generation") == read_file_bytes("fresh/generation")
   })
 }
 

@@ -1,9 +1,32 @@
 // Runs cards and phrases in many spellings through the real main. Random ones also go through a
 // model that reads them as they'd be typed on an English keyboard.
-import server/scenarios { read_file_bytes, run_command }
+import server/scenarios { run_command }
 import ../helpers { without_stops_and_commas }
-import ./golden { golden_file }
-import ./machine { on_empty_machine, printed, publish, with_generation_file, with_store }
+import ./machine { cards, found, on_empty_machine, printed, publish, search, with_store }
+
+test "an author is found from an English keyboard" with scenarios {
+  adds = cards([("a", "Bjørn"), ("b", "Wałęsa"), ("c", "Bjorn")])
+  with_store(adds, () => {
+    expect found(each("bjorn", "BJØRN")) == ["a", "c"]
+    expect found("walesa") == ["b"]
+  })
+}
+
+test "a phrase doesn't skip a Roman numeral or a fraction" with scenarios {
+  adds = cards([("a", "World War Ⅱ began"), ("b", "In WWⅡ seas rose 1½ feet")])
+  with_store(adds, () => {
+    expect found("war-began 1-feet").is_empty()
+    expect found("war-ii") == ["a"]
+    expect found(each("wwii", `"rose 1 1/2 feet"`)) == ["b"]
+  })
+}
+
+test "a word is found whether its letter is one character or is typed out" with scenarios {
+  adds = cards([("a", "la coŀlecció"), ("b", "la col·lecció")])
+  with_store(adds, () => {
+    expect found(each("col·lecció", "coŀlecció", `"la col leccio"`)) == ["a", "b"]
+  })
+}
 
 // Pieces are joined with nothing between them, so they meet inside words too.
 table Piece    | written: Str | plain: Str {
@@ -79,7 +102,7 @@ const dikes = "   Adaptation is cheaper\n   Bjørn Sæther, 2020\n"
 const names = "   Small states adapt\n   Yıldırım, Đặng, Guðni, Ħili, Þór, Lebœuf and BJORN, 2019\n"
 const strike = "   Strikes work\n   Wałęsa, Łódź, 1981\n"
 
-const sample = """
+pub const names_cards = """
   add dikes
   summary: Adaptation is cheaper
   citation: Bjørn Sæther, 2020
@@ -97,55 +120,30 @@ const sample = """
 
   """
 
-// What a build that wrote format 1 made of `sample`. Its index has other words than today's.
-const sample_in_format_1 = golden_file("format-1-names")
-
-fn expect_output(command: Str, stdout: Str, input: Str = "") {
-  expect run_command(command, input: input) == printed(stdout)
-}
-
-fn expect_sample_answers() {
-  expect_output(
-    `search s bjorn BJØRN saether "walesa lodz"`,
-    "1. dikes (score 1.5637)\n{dikes}2. strike (score 0.9808)\n{strike}"
-      + "3. names (score 0.4384)\n{names}3 of 3 matches\n",
-  )
+// The store s has `names_cards`. formats.tests expects the same of it after an upgrade.
+pub fn expect_names_answers() {
+  expect search(`bjorn BJØRN saether "walesa lodz"`)
+    == "1. dikes (score 1.5637)\n{dikes}2. strike (score 0.9808)\n{strike}"
+      + "3. names (score 0.4384)\n{names}3 of 3 matches\n"
 
   for terms in [`"yildirim dang gudni hili thor leboeuf"`, `"war began" "rose point"`] {
-    expect_output("search s {terms}", "1. names (score 0.9148)\n{names}1 of 1 match\n")
+    expect search(terms) == "1. names (score 0.9148)\n{names}1 of 1 match\n"
   }
 
-  expect_output(
-    `search s "world war ii began" col·lecció --all`,
-    "1. strike (score 1.9617)\n{strike}1 of 1 match\n",
-  )
+  expect search(`"world war ii began" col·lecció --all`)
+    == "1. strike (score 1.9617)\n{strike}1 of 1 match\n"
 
-  expect_output(
-    `search s "rose 1 1/2 feet dikes held"`,
-    "1. dikes (score 1.0571)\n{dikes}1 of 1 match\n",
-  )
+  expect search(`"rose 1 1/2 feet dikes held"`) == "1. dikes (score 1.0571)\n{dikes}1 of 1 match\n"
 
-  expect_output("export s", "{sample}\npublish\n")
-  expect_output("export s --rescue", "{sample}\npublish\n")
+  expect run_command("export s") == printed("{names_cards}\npublish\n")
+  expect run_command("export s --rescue") == printed("{names_cards}\npublish\n")
 }
 
 test "cards are found by their plain spellings, and print as they were written" with scenarios {
-  with_store(sample, expect_sample_answers)
+  with_store(names_cards, expect_names_answers)
 }
 
-test "a publish with no changes makes an old store the same as a fresh one" with scenarios {
-  with_generation_file(sample_in_format_1, () => {
-    expect_output("export s", "{sample}\npublish\n")
-    expect_output("edit s", "published generation 2: 3 cards\n", input: "publish")
-    expect_sample_answers()
-
-    publish("fresh", sample)
-    publish("fresh")
-    expect read_file_bytes("s/generation") == read_file_bytes("fresh/generation")
-  })
-}
-
-const trade_sample = """
+pub const trade_cards = """
   #cards for the trade topic
   add aid
   summary: US aid saves lives
@@ -171,96 +169,70 @@ const trade_sample = """
 
   """
 
-// What a build that wrote format 3 made of `trade_sample`. Its index has u and s for "U.S.".
-const trade_sample_in_format_3 = golden_file("format-3-trade")
+// The store s has `trade_cards`, as generation 2. formats.tests expects the same after an upgrade.
+pub fn expect_trade_answers() {
+  expect search("US u.s. --context") == """
+    1. aid (score 0.4865)
+       US aid saves lives
+       Ibarra, U.S.A. Review, 2021
+       > The **US** sent 1000 doctors, and the EU sent more.
+    2. jobs (score 0.3526)
+       Tariffs cost jobs
+       Lindqvist, Ph.D., Trade Quarterly, 2015,2016
+       > The **U.S.-China** trade war cost 1,000,000 jobs.
+    3. ports (score 0.3526)
+       Ports are closing
+       Okafor, Coastal Review, 2024
+       > About 1,000 ships left the **U.S.** for the É.U. last year.
+    3 of 3 matches
 
-fn expect_trade_answers() {
-  expect_output(
-    "search s US u.s. --context",
     """
-      1. aid (score 0.4865)
-         US aid saves lives
-         Ibarra, U.S.A. Review, 2021
-         > The **US** sent 1000 doctors, and the EU sent more.
-      2. jobs (score 0.3526)
-         Tariffs cost jobs
-         Lindqvist, Ph.D., Trade Quarterly, 2015,2016
-         > The **U.S.-China** trade war cost 1,000,000 jobs.
-      3. ports (score 0.3526)
-         Ports are closing
-         Okafor, Coastal Review, 2024
-         > About 1,000 ships left the **U.S.** for the É.U. last year.
-      3 of 3 matches
 
-      """,
-  )
+  expect search("1,000 e.u. --all --context") == """
+    1. aid (score 1.3703)
+       US aid saves lives
+       Ibarra, U.S.A. Review, 2021
+       > The US sent **1000** doctors, and the **EU** sent more.
+    2. ports (score 1.3703)
+       Ports are closing
+       Okafor, Coastal Review, 2024
+       > About **1,000** ships left the U.S. for the **É.U.** last ...
+    2 of 2 matches
 
-  expect_output(
-    "search s 1,000 e.u. --all --context",
     """
-      1. aid (score 1.3703)
-         US aid saves lives
-         Ibarra, U.S.A. Review, 2021
-         > The US sent **1000** doctors, and the **EU** sent more.
-      2. ports (score 1.3703)
-         Ports are closing
-         Okafor, Coastal Review, 2024
-         > About **1,000** ships left the U.S. for the **É.U.** last ...
-      2 of 2 matches
 
-      """,
-  )
+  expect search(`citation:U.S* "us china" 1000000 --context`) == """
+    1. jobs (score 2.3801)
+       Tariffs cost jobs
+       Lindqvist, Ph.D., Trade Quarterly, 2015,2016
+       > The **U.S.-China** trade war cost **1,000,000** jobs.
+    2. aid (score 1.1901)
+       US aid saves lives
+       Ibarra, U.S.A. Review, 2021
+       > The US sent 1000 doctors, and the EU sent more.
+    2 of 2 matches
 
-  expect_output(
-    `search s citation:U.S* "us china" 1000000 --context`,
     """
-      1. jobs (score 2.3801)
-         Tariffs cost jobs
-         Lindqvist, Ph.D., Trade Quarterly, 2015,2016
-         > The **U.S.-China** trade war cost **1,000,000** jobs.
-      2. aid (score 1.1901)
-         US aid saves lives
-         Ibarra, U.S.A. Review, 2021
-         > The US sent 1000 doctors, and the EU sent more.
-      2 of 2 matches
 
-      """,
-  )
+  expect search(`2016 "ph d" "u s steel" "5 percent"`) == """
+    1. steel (score 3.2138)
+       Steel is in decline
+       Novak, U. S. Steel News, 2016
+    2. jobs (score 1.8752)
+       Tariffs cost jobs
+       Lindqvist, Ph.D., Trade Quarterly, 2015,2016
+    2 of 2 matches
 
-  expect_output(
-    `search s 2016 "ph d" "u s steel" "5 percent"`,
     """
-      1. steel (score 3.2138)
-         Steel is in decline
-         Novak, U. S. Steel News, 2016
-      2. jobs (score 1.8752)
-         Tariffs cost jobs
-         Lindqvist, Ph.D., Trade Quarterly, 2015,2016
-      2 of 2 matches
 
-      """,
-  )
-
-  expect_output("status s", "generation 2: 4 cards, 70 words\n")
+  expect run_command("status s") == printed("generation 2: 4 cards, 70 words\n")
 }
 
 test "US finds U.S., and 1000 finds 1,000, which doesn't find 1,000,000" with scenarios {
-  with_store(trade_sample, () => {
-    expect_output("edit s/.", "published generation 2: 4 cards\n", input: "publish\n")
+  with_store(trade_cards, () => {
+    expect run_command("edit s/.", input: "publish\n")
+      == printed("published generation 2: 4 cards\n")
     expect_trade_answers()
-  })
-}
-
-test "a store from before U.S. was one word answers no search until it's published again"
-    with scenarios {
-  with_generation_file(trade_sample_in_format_3, () => {
-    expect run_command("search s US").exit_code == 1
-    expect_output("edit s", "published generation 2: 4 cards\n", input: "publish")
-    expect_trade_answers()
-
-    publish("fresh", trade_sample)
-    publish("fresh")
-    expect read_file_bytes("s/generation") == read_file_bytes("fresh/generation")
   })
 }
 
