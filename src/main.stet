@@ -6,6 +6,7 @@ import io
 import system
 import ./blocks
 import ./cards
+import ./changes
 import ./excerpt
 import ./filler
 import ./generation
@@ -183,7 +184,7 @@ fn run_and_report() -> u8 {
       terms.BadTerm(e) => report(2, "the term '{e.text}' {e.problem.message}")
       NoSuchCard(e) => report(1, "there's no card {e.id}")
       script.Mistake(e) => report(1, "line {e.line_number}: {e.problem.message}")
-      store.Refused(e) => report(1, "line {e.line_number}: {describe(e.refusal)}")
+      changes.Refused(e) => report(1, "line {e.line_number}: {describe(e.refusal)}")
       store.NothingPublished(_) => report(1, "nothing has been published in that store")
       store.Outdated(_) => {
         how = "echo publish | cards edit STORE"

@@ -10,14 +10,14 @@ import file_changes
 import io
 import system { Disk }
 import ./blocks { Damaged }
-import ./cards { Card, Collection, Refusal }
+import ./cards { Card, Collection }
+import ./changes { is_changed }
 import ./generation { Encoding, Generation }
 import ./script { Step }
 
 pub data NothingPublished {}
 pub data Outdated {}
 pub data FileChanged {}
-pub data Refused { line_number: Int, refusal: Refusal }
 
 // The disk may have failed after the rename, so either generation may be the published one.
 pub data NotConfirmed { number: generation.Number, cause: io.Error }
@@ -96,36 +96,6 @@ fn remove_leftovers(folder: Path) {
   }
 }
 
-// Whether `card` is there once `steps` have been made to `before`. The last step on its id decides.
-spec fn is_there_after(card: Card, before: [Card], steps: [Step]) -> Bool {
-  step = steps.last() else return before.has(card)
-  match step.change {
-    :add(new) | :replace(new) if new.id == card.id => new == card
-    :delete(id) if id == card.id => false
-    else => is_there_after(card, before, steps[..steps.size - 1])
-  }
-}
-
-spec fn is_changed(after: [Card], before: [Card], steps: [Step]) -> Bool {
-  are_allowed(steps, before)
-    and every card: Card { after.has(card) == is_there_after(card, before, steps) }
-}
-
-// Each step adds an id that's free by then, or replaces or deletes one that's there.
-spec fn are_allowed(steps: [Step], before: [Card]) -> Bool {
-  every at, step in steps {
-    match step.change {
-      :add(card) => not is_taken_after(card.id, before, steps[..at])
-      :replace(card) => is_taken_after(card.id, before, steps[..at])
-      :delete(id) => is_taken_after(id, before, steps[..at])
-    }
-  }
-}
-
-spec fn is_taken_after(id: Text, before: [Card], steps: [Step]) -> Bool {
-  any card: Card { card.id == id and is_there_after(card, before, steps) }
-}
-
 // The system has said that there's no such file. No other failure means that a store is empty.
 spec fn was_missing() -> Bool {
   any io.Folder.open(_, name) failed error { name == file_name and error.reason is :missing }
@@ -163,7 +133,7 @@ pub fn publish(path: Path, take steps: List<Step>) -> Published {
   // afterward could take it from under another coach.
   if io.stat_no_follow(path) is none {
     var trial = Collection.new()
-    make_changes(edit trial, steps)
+    changes.make(edit trial, steps)
   }
 
   io.make_folders(path)
@@ -272,34 +242,6 @@ fn next_generation(take file: io.File?, take steps: List<Step>) -> (generation.N
     collection = latest.collection()
   }
 
-  make_changes(edit collection, steps)
+  changes.make(edit collection, steps)
   (number, collection.sorted_cards())
-}
-
-fn make_changes(edit collection: Collection, take steps: List<Step>) {
-  claim every before: List<Card> {
-    if (old collection).is_of(before) { succeeds == are_allowed(old steps, before) }
-  }
-
-  claim every before: List<Card>, card: Card {
-    if succeeds and (old collection).is_of(before) {
-      (collection.by_id.get(card.id) == card) == is_there_after(card, before, old steps)
-    }
-  }
-
-  for done, step in take steps {
-    invariant every before: List<Card> {
-      if (old collection).is_of(before) { are_allowed((old steps)[..done], before) }
-    }
-
-    invariant every before: List<Card>, card: Card {
-      if (old collection).is_of(before) {
-        (collection.by_id.get(card.id) == card) == is_there_after(card, before, (old steps)[..done])
-      }
-    }
-
-    collection.apply(take step.change) catch refusal {
-      fail Refused { line_number: step.line_number, refusal }
-    }
-  }
 }
