@@ -59,11 +59,11 @@ Export is cli.Cli
 data NoSuchCard { id: Text }
 data CardsLost { count: Int, out_of: Size }
 
-fn edit_store(folder: Path, input: Path?) {
+fn edit_store(path: Path, input: Path?) {
   var reader = script.Reader.new()
   io.reader_or_stdin(input).each_line(line => {
     if reader.read_line(line) is some(steps) {
-      published = store.publish(folder, steps)
+      published = store.publish(path, steps)
       Console.print(
         "published generation {published.number}: {published.card_count.with_noun("card", "cards")}"
       )
@@ -73,13 +73,13 @@ fn edit_store(folder: Path, input: Path?) {
   reader.finish()
 }
 
-fn print_search(folder: Path, texts: [Text], options: Search) {
+fn print_search(path: Path, texts: [Text], options: Search) {
   claim before search.run(_, looked_for, _, _, _) { last filler.drop_from returned looked_for }
 
   wanted = filler.drop_from(texts.map(text => terms.parse(text)))
   ruled_out = options.ruled_out.map(text => terms.parse(text))
   needs: ranking.Needs = if options.all { :every_term } else { :any_term }
-  results = search.run(store.open_indexed(folder), wanted, ruled_out, needs, options.limit)
+  results = search.run(store.open_indexed(path), wanted, ruled_out, needs, options.limit)
 
   for place, found in results.best {
     Console.print("{place + 1}. {found.card.id} (score {found.score.to_fixed(4)})")
@@ -93,16 +93,16 @@ fn print_search(folder: Path, texts: [Text], options: Search) {
   Console.print("{results.best.size} of {results.match_count.with_noun("match", "matches")}")
 }
 
-fn print_card(folder: Path, id: Str) {
-  card = store.open(folder).find_card(id) else fail NoSuchCard { id }
+fn print_card(path: Path, id: Str) {
+  card = store.open(path).find_card(id) else fail NoSuchCard { id }
   io.with_stdout(print => print(script.card_lines(card)))
 }
 
-fn print_export(folder: Path) {
-  print_as_changes(store.open(folder).collection().sorted_cards())
+fn print_export(path: Path) {
+  print_as_changes(store.open(path).collection().sorted_cards())
 }
 
-fn print_rescue(folder: Path) {
+fn print_rescue(path: Path) {
   // It only succeeds if it has printed what was rescued, and nothing was lost.
   claim if succeeds {
     any generation.Generation.rescue(_) returned found {
@@ -110,7 +110,7 @@ fn print_rescue(folder: Path) {
     }
   }
 
-  rescue = store.open(folder).rescue()
+  rescue = store.open(path).rescue()
 
   // These come first, so that a kill or a closed pipe can't leave a `publish` with no warning.
   for loss in rescue.losses { io.print_error("cards: {describe_loss(loss)}") }
@@ -140,28 +140,28 @@ fn print_as_changes(all_cards: [cards.Card]) {
   })
 }
 
-fn print_status(folder: Path) {
-  latest = store.open_durable(folder)
+fn print_status(path: Path) {
+  latest = store.open_durable(path)
   card_count = latest.spans().card_count().with_noun("card", "cards")
   word_count = latest.spans().word_count().with_noun("word", "words")
   Console.print("generation {latest.number()}: {card_count}, {word_count}")
 }
 
-fn check_store(folder: Path) {
-  latest = store.open_durable(folder)
+fn check_store(path: Path) {
+  latest = store.open_durable(path)
   latest.check()
   Console.print("generation {latest.number()} is intact")
 }
 
 fn run(command: Command) {
   match command {
-    :change(folder, file) => edit_store(folder.path(), file?.path())
-    :search(folder, texts, options) => print_search(folder.path(), texts, options)
-    :show(folder, id) => print_card(folder.path(), id)
-    :export(folder, options) if options.rescue => print_rescue(folder.path())
-    :export(folder, _) => print_export(folder.path())
-    :status(folder) => print_status(folder.path())
-    :check(folder) => check_store(folder.path())
+    :change(named, file) => edit_store(named.path(), file?.path())
+    :search(named, texts, options) => print_search(named.path(), texts, options)
+    :show(named, id) => print_card(named.path(), id)
+    :export(named, options) if options.rescue => print_rescue(named.path())
+    :export(named, _) => print_export(named.path())
+    :status(named) => print_status(named.path())
+    :check(named) => check_store(named.path())
   }
 }
 

@@ -37,6 +37,10 @@ pub fn publish(path: Path, take steps: List<Step>) -> Published {
   io.make_folders(path)
   folder = io.Folder.open_to_edit(path)
   _lock = folder.lock()  // Without it, two coaches could each build on the same generation.
+
+  // `path` may lead to another store by now, and that's harmless. This only removes temporary files
+  // that no save is using, as any reader of that store would, with no lock. Any that it misses in
+  // `folder` are left for the next command.
   remove_leftovers(path)
   publish_in(folder, steps)
 }
