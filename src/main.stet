@@ -60,6 +60,8 @@ data NoSuchCard { id: Text }
 data CardsLost { count: Int, out_of: Size }
 
 fn edit_store(path: Path, input: Path?) {
+  claim before store.publish(published_to, _) { published_to == path }
+
   var reader = script.Reader.new()
   io.reader_or_stdin(input).each_line(line => {
     if reader.read_line(line) is some(steps) {

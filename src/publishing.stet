@@ -14,7 +14,8 @@ pub data Published { number: generation.Number, card_count: Size }
 
 // Makes all of the changes to the latest generation, or none of them.
 pub fn publish(path: Path, take steps: List<Step>) -> Published {
-  // Only one folder is opened, and it's locked before its file is read.
+  // Only one folder is opened, and it's the one that was named. That same folder is locked, and
+  // then published in.
   claim never uses files except [
     io.stat_no_follow,
     io.make_folders,
@@ -24,7 +25,13 @@ pub fn publish(path: Path, take steps: List<Step>) -> Published {
     publish_in,
   ]
   claim io.Folder.open_to_edit.calls.size <= 1 and publish_in.calls.size <= 1
-  claim before publish_in(_, given) { given == old steps and io.Folder.lock returned _ }
+  claim before io.Folder.open_to_edit(opened) { opened == path }
+  claim before publish_in(given_folder, given_steps) {
+    io.Folder.open_to_edit returned given_folder
+      and io.Folder.lock(given_folder) returned _
+      and given_steps == old steps
+  }
+
   claim if succeeds { publish_in returned result }
 
   // A new store's changes are tried first, so that a refusal leaves no folder. Removing the folder
@@ -50,6 +57,10 @@ fn publish_in(folder: io.Folder, take steps: List<Step>) -> Published {
   claim never uses files except [io.Folder.open, io.File.stat, next_generation, save]
   claim save.calls.size <= 1
   claim before save(_, _, _) { Collection.apply never failed }
+
+  // It reads and saves in the folder that it was given.
+  claim before io.Folder.open(read_in, name) { read_in == folder and name == file_name }
+  claim before save(saved_in, _, _) { saved_in == folder }
 
   // What's saved is the next generation, with every change made and no other card touched.
   claim before save(_, contents, _) {
@@ -95,7 +106,10 @@ fn save(folder: io.Folder, contents: [u8], seen: io.Stat?) {
     file_changes.PendingFile.commit_unsynced,
     io.Folder.sync,
   ]
-  claim before file_changes.with_uncommitted_file_in(_, name, _, _) { name == file_name }
+  claim before file_changes.with_uncommitted_file_in(saved_in, name, _, _) {
+    saved_in == folder and name == file_name
+  }
+
   claim before Disk.write_at(_, at, data) { data.is_empty() or (at == 0 and data == contents) }
 
   // Each step waits for the one before it, so a power cut leaves the old file or the new.
