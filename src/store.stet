@@ -18,10 +18,14 @@ import ./script { Step }
 pub data NothingPublished {}
 pub data Outdated {}
 
-// As a Literal, it goes into a path as if it were written there, and not as data.
-const file_name: Literal = "generation"
+const file_name = "generation"
 
-fn generation_path(path: Path) -> Path { "{path}/{file_name}" }
+// This can't interpolate `file_name`, so the `expect` keeps the two alike. A Str would count as
+// data, which changes how a link is refused, and a Literal couldn't be checked against
+// package.stet.
+fn generation_path(path: Path) -> Path { "{path}/generation" }
+
+expect generation_path("s").display() == "s/{file_name}"
 
 // Every read of the file with this name so far has agreed with a file that has the encoding's
 // cards, in any format.
