@@ -16,49 +16,31 @@ pub fn split(text: Str) -> List<Text> {
     result.map(word => word.bytes) == ascii_words([], text.bytes, 0)
   }
 
-  var found = Found {}, run = ""
+  var list = WordList {}, run = ""
   for char in text.chars {
-    invariant if text.is_ascii() {
-      run.is_ascii()
-        and _rest.bytes == text.bytes[text.size - _rest.size..]
-        and has_reached(
-          text.bytes,
-          text.size - _rest.size,
-          found.word_bytes(),
-          found.joiner,
-          run.bytes,
-        )
-    }
+    invariant is_partway(text, _rest, list, run)
 
-    proof if text.is_ascii() {
-      takes_byte(
-        text.bytes,
-        text.size - _rest.size - 1,
-        found.word_bytes(),
-        found.joiner,
-        run.bytes,
-      )
-    }
+    proof takes_char(text, _rest, list, run)
 
     if is_in_word(char) {
       run.push_char(char.lower_ascii())
     } else if not is_invisible(char) {
-      found.move_run(edit run, char)
-      if is_fraction(char) { found.words.append(fraction_words(char)) }
+      list.move_run(edit run, char)
+      if is_fraction(char) { list.words.append(fraction_words(char)) }
     }
   }
 
-  proof if text.is_ascii() {
-    run_ends(text.bytes, text.size, found.word_bytes(), found.joiner, run.bytes)
-  }
-
-  found.move_run(edit run, ' ')
-  take found.words
+  proof text_ends(text, list, run)
+  list.move_run(edit run, end_of_text)
+  take list.words
 }
+
+// No character follows the last run, so it's ended as a space would end it, which joins nothing.
+const end_of_text: Char = ' '
 
 // `next` is the character that ended the run, which may be empty. Without `inline` here and on
 // `add`, a publish is about 5% slower.
-inline fn Found.move_run(edit self, edit run: Text, next: Char) {
+inline fn WordList.move_run(edit self, edit run: Text, next: Char) {
   if run.is_ascii() { @add(run, next) } else { @add_folded(run, next) }
   run.clear()
 }

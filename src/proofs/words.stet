@@ -2,9 +2,19 @@
 // stop or a comma is skipped once the run after it has ended, whereas `ascii_words` looks ahead.
 part of words
 
-spec fn Found.word_bytes(self) -> [[u8]] { @words.map(word => word.bytes) }
+spec fn WordList.word_bytes(self) -> [[u8]] { @words.map(word => word.bytes) }
 
 spec fn has_word_byte(text: [u8], at: Int) -> Bool { has_letter(text, at) or has_digit(text, at) }
+
+// All of `text` but `rest` has been read into `list` and `run`.
+spec fn is_partway(text: Str, rest: Str, list: WordList, run: Str) -> Bool {
+  if text.is_ascii() {
+    run.is_ascii()
+      and rest.size <= text.size
+      and rest.bytes == text.bytes[text.size - rest.size..]
+      and has_reached(text.bytes, text.size - rest.size, list.word_bytes(), list.joiner, run.bytes)
+  }
+}
 
 // `text[..at]` has been read. It ends with `run`, and has `words` and `joiner` before that.
 spec fn has_reached(text: [u8], at: Int, words: [[u8]], joiner: Joiner, run: [u8]) -> Bool {
@@ -52,20 +62,32 @@ spec fn joiner_after(run: [u8], next: Int) -> Joiner {
   if next == Int(u8(',')) and has_digit(run, run.size - 1) { :comma } else { :nothing }
 }
 
-proof fn takes_byte(text: [u8], at: Int, words: [[u8]], joiner: Joiner, run: [u8]) {
-  require 0 <= at < text.size, has_reached(text, at, words, joiner, run)
+// The character that's being read is the one just before `rest`.
+proof fn takes_char(text: Str, rest: Str, list: WordList, run: Str) {
+  spec at = text.size - rest.size - 1
+  spec words = list.word_bytes()
 
-  claim if has_word_byte(text, at) {
-    has_reached(text, at + 1, words, joiner, run + [text[at].lower_ascii()])
-  } else {
-    has_reached(text, at + 1, with_run(words, joiner, run), joiner_after(run, Int(text[at])), [])
+  require if text.is_ascii() { 0 <= at and has_reached(text, at, words, list.joiner, run) }
+
+  claim if text.is_ascii() {
+    if has_word_byte(text, at) {
+      has_reached(text, at + 1, words, list.joiner, run.bytes + [text[at].lower_ascii()])
+    } else {
+      has_reached(
+        text,
+        at + 1,
+        with_run(words, list.joiner, run),
+        joiner_after(run, Int(text[at])),
+        [],
+      )
+    }
   }
 }
 
-proof fn run_ends(text: [u8], at: Int, words: [[u8]], joiner: Joiner, run: [u8]) {
-  require has_reached(text, at, words, joiner, run), not has_word_byte(text, at)
+proof fn text_ends(text: Str, list: WordList, run: Str) {
+  require is_partway(text, "", list, run)
 
-  claim is_joined_by(joiner, run) == is_skipped(text, at - run.size - 1)
-  claim if text.get(at) is some(next) { joiner_after(run, Int(next)) == joiner_at(text, at) }
-  claim if at == text.size { with_run(words, joiner, run) == ascii_words([], text, 0) }
+  claim if text.is_ascii() {
+    with_run(list.word_bytes(), list.joiner, run) == ascii_words([], text, 0)
+  }
 }

@@ -3,7 +3,7 @@ part of words
 
 // Takes ligatures and accented letters apart, and drops the case and the accents. That can leave
 // several runs, since a letter such as ŀ has punctuation in it.
-fn Found.add_folded(edit self, run: Str, next: Char) {
+fn WordList.add_folded(edit self, run: Str, next: Char) {
   var folded = ""
   for char in unicode.fold_full(unicode.nfkd(run)).chars {
     if char is '\u{300}'..='\u{36f}' { continue }

@@ -1,13 +1,18 @@
 // Makes words of runs. Two runs are joined across a full stop as in U.S., or a comma as in 1,000.
 part of words
 
-// What came directly after the last word, if the right run would be joined to that word.
-type Joiner = nothing | full_stop | comma
+// Whether a full stop or a comma is skipped depends on the runs on both sides of it. A Joiner is
+// what the run before it allows, and is kept until the run after it has been read.
+type Joiner =
+  | nothing    // The next run starts a new word.
+  | full_stop  // One letter and a full stop were read, so another lone letter is joined on.
+  | comma      // A digit and a comma were read, so a run that starts with just three is joined on.
 
-data Found { words: List<Text> = [], joiner: Joiner = :nothing }
+// The words so far. The last one may still grow.
+data WordList { words: List<Text> = [], joiner: Joiner = :nothing }
 
 // `run` has to be in its plain spelling, since that's what decides whether it's joined.
-inline fn Found.add(edit self, run: Str, next: Char) {
+inline fn WordList.add(edit self, run: Str, next: Char) {
   claim if run.is_ascii() {
     @word_bytes() == with_run((old self).word_bytes(), old @joiner, run.bytes)
       and @joiner == joiner_after(run.bytes, Int(next))
