@@ -214,30 +214,33 @@ test "no damaged byte makes one format's mark into another's" with scenarios {
   })
 }
 
-// One card can't have every character. This also notices a new version of Unicode's tables.
-fn checksum_of_words(includes: fn(Char) -> Bool) -> u32 {
+// One card can't have every character, so these checksums pin the words of a sample of each. They
+// also notice a new version of Unicode's tables.
+fn checksum_of_words(chars: [Char], sample_of: fn(Char) -> Text) -> u32 {
   var checksum: u32 = 0
-  for char in every_char() {
-    if not includes(char) { continue }
-
-    checksum = crc.crc32c(checksum, words.split("{char} a{char}b {char}{char}é").join("|") + "\n")
+  for char in chars {
+    checksum = crc.crc32c(checksum, words.split(sample_of(char)).join("|") + "\n")
   }
 
   checksum
 }
 
-test "every character but the full stop is split and folded as it was for formats 2 and 3" {
-  expect checksum_of_words(char => char != '.') == 493_349_435
+test "every character is joined at a full stop or a comma as it was for format 4" {
+  expect checksum_of_words(every_char(), beside_stops_and_commas) == 17_870_083
 }
 
-test "every character is joined at a full stop or a comma as it was for format 4" {
-  var checksum: u32 = 0
-  for char in every_char() {
-    text = "a{char}b {char}.a.{char} {char},00{char} 1{char}000 1,000{char}"
-    checksum = crc.crc32c(checksum, words.split(text).join("|") + "\n")
-  }
+fn beside_stops_and_commas(char: Char) -> Text {
+  "a{char}b {char}.a.{char} {char},00{char} 1{char}000 1,000{char}"
+}
 
-  expect checksum == 17_870_083
+fn alone_and_in_words(char: Char) -> Text { "{char} a{char}b {char}{char}é" }
+
+// The full stop's sample has "a.b", which was two words until format 4. So it can't agree with an
+// earlier format, and only format 4's checksum covers it.
+fn all_but_full_stop() -> List<Char> { every_char().filter(char => char != '.') }
+
+test "every character but the full stop is split and folded as it was for formats 2 and 3" {
+  expect checksum_of_words(all_but_full_stop(), alone_and_in_words) == 493_349_435
 }
 
 // The characters that format 2 was made for.
@@ -250,5 +253,6 @@ fn is_respelled(char: Char) -> Bool {
 }
 
 test "every other character is split and folded as it was for format 1" {
-  expect checksum_of_words(char => char != '.' and not is_respelled(char)) == 411_619_169
+  unchanged = all_but_full_stop().filter(char => not is_respelled(char))
+  expect checksum_of_words(unchanged, alone_and_in_words) == 411_619_169
 }
