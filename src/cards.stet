@@ -10,6 +10,7 @@ fn is_id(text: Str) -> Bool {
 
 fn is_id_byte(byte: u8) -> Bool { byte is 'a'..='z' | 'A'..='Z' | '0'..='9' | '-' | '_' | '.' }
 
+// The summary, the citation and the passage are the card's three parts.
 pub data Card { id: Id, summary: Text, citation: Text, passage: Text }
 pub Card is Bytes { is_saved = true }
 

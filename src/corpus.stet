@@ -6,7 +6,7 @@ import ./index { Index }
 import ./terms { Pattern, Scope, Term }
 import ./words
 
-// Each field ends with an empty slot.
+// Each part ends with an empty slot.
 const empty_slots_per_card = 3
 
 // Which of the index's slots belong to which card. All the statistics on lengths come from this.
@@ -15,7 +15,7 @@ pub data Spans { ends: List<Size> }
     ends[card] >= (if card == 0 { 0 } else { ends[card - 1] }) + empty_slots_per_card
   }
 
-// The slots where a card's second and third fields start.
+// The slots where a card's citation and passage start.
 pub data Breaks { citation: Size, passage: Size }
 
 pub type Corpus {
@@ -27,7 +27,7 @@ pub type Corpus {
   claim lays_out(@cards, @index.slots, @spans.ends)
   claim are_breaks(@breaks, @cards, @spans.ends)
 
-// Each card's span has all the words of its three fields, and there's nothing outside the spans.
+// Each card's span has all the words of its three parts, and there's nothing outside the spans.
 spec fn lays_out(cards: [Card], slots: [Text?], ends: [Size]) -> Bool {
   ends.size == cards.size
     and slots.size == start_of(ends, ends.size)
@@ -47,12 +47,12 @@ spec fn are_breaks(breaks: [Breaks], cards: [Card], ends: [Size]) -> Bool {
 spec fn start_of(ends: [Size], number: Int) -> Int { ends.get(number - 1) else 0 }
 
 spec fn card_slots(card: Card) -> [Text?] {
-  field_slots(words.of(card.summary))
-    + field_slots(words.of(card.citation))
-    + field_slots(words.of(card.passage))
+  part_slots(words.of(card.summary))
+    + part_slots(words.of(card.citation))
+    + part_slots(words.of(card.passage))
 }
 
-spec fn field_slots(field: [Text]) -> [Text?] { field.map(word => some(word)) + [none] }
+spec fn part_slots(part: [Text]) -> [Text?] { part.map(word => some(word)) + [none] }
 
 // A card's length in words.
 pub spec fn length(card: Card) -> Int {
@@ -68,11 +68,11 @@ pub fn build(cards: [Card]) -> Corpus {
     invariant lays_out(cards[..done], index.slots, ends)
     invariant are_breaks(breaks, cards[..done], ends)
 
-    index.add_field(words.split(card.summary))
+    index.add_part(words.split(card.summary))
     citation = index.slot_count
-    index.add_field(words.split(card.citation))
+    index.add_part(words.split(card.citation))
     breaks.push(Breaks { citation, passage: index.slot_count })
-    index.add_field(words.split(card.passage))
+    index.add_part(words.split(card.passage))
     ends.push(index.slot_count)
   }
 
@@ -110,14 +110,14 @@ pub fn Spans.words_in(self, card: Size) -> Int {
 
 pub data Matches { card: Size, count: Int }
 
-// How often the term's words are adjacent and in order within one of the card's fields, counting
-// only the fields that the term is for.
+// How often the term's words are adjacent and in order within one of the card's parts, counting
+// only the parts that the term is for.
 pub spec fn times_in(card: Card, term: Term) -> Int {
   opaque
 
-  summary = times_in_field(words.of(card.summary), term.phrase)
-  citation = times_in_field(words.of(card.citation), term.phrase)
-  passage = times_in_field(words.of(card.passage), term.phrase)
+  summary = times_in_part(words.of(card.summary), term.phrase)
+  citation = times_in_part(words.of(card.citation), term.phrase)
+  passage = times_in_part(words.of(card.passage), term.phrase)
   match term.scope {
     :whole_card => summary + citation + passage
     :summary => summary
@@ -126,13 +126,13 @@ pub spec fn times_in(card: Card, term: Term) -> Int {
   }
 }
 
-spec fn times_in_field(field: [Text], phrase: [Pattern]) -> Int {
-  range_list(0, field.size).count(start => is_at(field, start, phrase))
+spec fn times_in_part(part: [Text], phrase: [Pattern]) -> Int {
+  range_list(0, part.size).count(start => is_at(part, start, phrase))
 }
 
-spec fn is_at(field: [Text], start: Int, phrase: [Pattern]) -> Bool {
-  0 <= start <= field.size - phrase.size
-    and every offset in 0..phrase.size { phrase[offset].stands_for(field[start + offset]) }
+spec fn is_at(part: [Text], start: Int, phrase: [Pattern]) -> Bool {
+  0 <= start <= part.size - phrase.size
+    and every offset in 0..phrase.size { phrase[offset].stands_for(part[start + offset]) }
 }
 
 // `matches` has each card that has the term, once, with how often it does, and no other card.
@@ -187,7 +187,7 @@ spec fn is_taken_from(
     and (term.scope is :whole_card or breaks == corpus.breaks)
 }
 
-// The field that has `position`, which is in this card.
+// The part that has `position`, which is in this card.
 fn Breaks.part_at(self, position: Size) -> Scope {
   if position < @citation { :summary } else if position < @passage { :citation } else { :passage }
 }

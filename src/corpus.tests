@@ -6,7 +6,7 @@ const sample: List<Card> = [
   Card { id: "c", summary: "Ice", citation: "Ng 2020", passage: "Seas rise" },
 ]
 
-test "words are counted for each card, in all three of its fields" {
+test "words are counted for each card, in all three of its parts" {
   spans = build(sample).spans
   expect [0, 1, 2].map(card => spans.words_in(card)) == [6, 0, 5]
   expect spans.word_count() == 11

@@ -115,17 +115,17 @@ fn expected_excerpt(pieces: [Piece], all_drawn: [Drawn]) -> Text {
   }
 
   (first, last) = chosen else (0, 15)
-  var parts = List<Text>()
+  var shown = List<Text>()
   for at, piece in pieces {
     stars = if marked.has(at) { "**" } else { "" }
-    parts.push(if first <= at <= last { "{stars}{piece.written}{stars}" } else { "..." })
+    shown.push(if first <= at <= last { "{stars}{piece.written}{stars}" } else { "..." })
   }
 
-  parts.join(" ")
+  shown.join(" ")
     .replace("** **", " ")
     .words()
     .list()
-    .chunks_by(part => part == "...")
+    .chunks_by(text => text == "...")
     .map(run => if run[0] == "..." { "..." } else { run.join(" ") })
     .join(" ")
 }

@@ -2,7 +2,7 @@
 //
 // It has a block for each card, and one for each word's positions. Two directories lead to those,
 // so a search reads only the words that it asks for and the cards that it shows. One more block
-// says where each card's fields start, and only a search of one part reads that.
+// says where each card's parts start, and only a search of one part reads that.
 part rescue
 
 import bytes { Bytes }
@@ -279,7 +279,7 @@ pub fn Generation.collection(self) -> Collection {
   collection
 }
 
-// The part of the index that's about these words.
+// What the index has for these words.
 pub fn Generation.positions_of(self, phrase: [Pattern]) -> index.Fits {
   proved require not @is_outdated
 

@@ -1,8 +1,8 @@
 // Records where each word appears, and finds phrases from that.
 //
-// Think of all the fields of all the cards as one long row of slots, with a word in each, and an
-// empty slot after every field. A position is a slot's number. The empty slots keep a phrase from
-// running on from one field or card into the next.
+// Think of all the parts of all the cards as one long row of slots, with a word in each, and an
+// empty slot after every part. A position is a slot's number. The empty slots keep a phrase from
+// running on from one part or card into the next.
 import ./terms { Pattern }
 
 // For each word, the positions that hold it, in rising order.
@@ -40,7 +40,7 @@ pub fn Index.new() -> Index {
   Index {}
 }
 
-pub fn Index.add_field(edit self, words: [Text]) {
+pub fn Index.add_part(edit self, words: [Text]) {
   claim @slots == old @slots + words.map(word => some(word)) + [none]
 
   for word in words { @add_word(word) }

@@ -21,7 +21,7 @@ pub table Problem   | message: Str {
   unclear_comment   | "start a passage's line with '> ', or a comment in a card with '# '"
   bad_id            | "an id is made of a-z, A-Z, 0-9, '.', '_' and '-', and can't start with '-'"
   outside_card      | "this line has to follow an add or a replace"
-  repeated_field    | "the card already has this line"
+  repeated_part     | "the card already has this line"
   no_summary        | "the card has no summary"
   no_citation       | "the card has no citation"
   no_passage        | "the card has no passage"
@@ -74,11 +74,11 @@ pub fn Reader.finish(self) fails Mistake {
   }
 }
 
-// Returns false if the line isn't a part of a card.
+// Returns false if the line doesn't belong to a card.
 fn Reader.read_card_line(edit self, line: Str) -> Bool fails Mistake {
   if not ["summary:", "citation:", ">"].any(label => line.starts_with(label)) { return false }
 
-  repeated = @mistake(:repeated_field)
+  repeated = @mistake(:repeated_part)
   edit draft = @draft else fail @mistake(:outside_card)
   if line.strip_prefix("summary:") is some(text) {
     if draft.summary is not none { fail repeated }
@@ -119,8 +119,8 @@ fn Reader.finish_card(edit self) fails Mistake {
   @unpublished.push(Step { line_number: draft.line_number, change })
 }
 
-fn Draft.required(self, take field: Text?, problem: Problem) -> Text fails Mistake {
-  if take field is some(text) and not text.is_blank() { return text }
+fn Draft.required(self, take part: Text?, problem: Problem) -> Text fails Mistake {
+  if take part is some(text) and not text.is_blank() { return text }
   fail Mistake { line_number: @line_number, problem }
 }
 

@@ -62,7 +62,7 @@ test "each mistake names its line" {
   expect_mistake(each("add", "remove a", "publish now", "a stray line"), 1, :unknown_line)
   expect_mistake("delete a b", 1, :bad_id)
   expect_mistake("add a\n{body}delete b\n> p", 6, :outside_card)
-  expect_mistake("add a\n{body}{each("summary", "citation")}: again", 5, :repeated_field)
+  expect_mistake("add a\n{body}{each("summary", "citation")}: again", 5, :repeated_part)
   expect_mistake("add a\nsummary:\ncitation: c\n> p\npublish", 1, :no_summary)
   expect_mistake("add a\nsummary: s\n> p\ndelete b", 1, :no_citation)
   expect_mistake("add a\nsummary: s\ncitation: c\n>\n>\npublish", 1, :no_passage)

@@ -80,8 +80,8 @@ fn should_separate(char: Char) -> Bool {
 // What a character counts as, if it stands for others and isn't simply a part of a word.
 fn written_out(char: Char) -> Text? {
   if unicode.is_letter(char) and not should_separate(char) {
-    parts = unicode.nfkd("{char}")
-    if parts.char_list().any(part => should_separate(part)) { return parts }
+    typed_out = unicode.nfkd("{char}")
+    if typed_out.char_list().any(typed => should_separate(typed)) { return typed_out }
   }
 
   // These are in Unicode's order.

@@ -247,8 +247,8 @@ test "every character but the full stop is split and folded as it was for format
 fn is_respelled(char: Char) -> Bool {
   if char is '¼'..='¾' | '\u{2150}'..='\u{215e}' | '\u{2160}'..='\u{217f}' { return true }
 
-  unicode.is_letter(char) and unicode.lower(unicode.nfkd("{char}")).char_list().any(part => {
-    "øłđðħıæœþ ·".char_list().has(part) or (part == '\u{2bc}' and part != char)
+  unicode.is_letter(char) and unicode.lower(unicode.nfkd("{char}")).char_list().any(typed => {
+    "øłđðħıæœþ ·".char_list().has(typed) or (typed == '\u{2bc}' and typed != char)
   })
 }
 

@@ -49,10 +49,10 @@ fn Card.length(self) -> Int { @summary.size + @citation.size + @passage.size }
 
 fn Card.count(self, term: Term) -> Int {
   var count = 0
-  for at, field in [@summary, @citation, @passage] {
+  for at, words in [@summary, @citation, @passage] {
     if term.part is some(part) and Int(part) != at { continue }
 
-    for start in 0..field.size { count += Int(starts_with(field[start..], term.phrase)) }
+    for start in 0..words.size { count += Int(starts_with(words[start..], term.phrase)) }
   }
 
   count
@@ -94,8 +94,8 @@ fn expected_lines(cards: Map<Id, Card>, query: Query, needs_all: Bool) -> Map<Te
 
     // In sorted order, the same scores give the same sum, whichever terms they're for.
     var sum = 0.0
-    for part in terms.map(term => score(card, cards.values(), term)).sorted_by(part => part) {
-      sum += part
+    for share in terms.map(term => score(card, cards.values(), term)).sorted_by(share => share) {
+      sum += share
     }
 
     lines["{id} (score {sum.to_fixed(4)})"] = sum

@@ -108,7 +108,7 @@ test "whichever byte is damaged, a rescue loses just what was there" with scenar
       outcomes.push(rescue(contents))
     }
 
-    // There's one outcome for each part of the file, in order.
+    // There's one outcome for each stretch of the file, in order.
     outcomes.dedup()
     expect outcomes == [
       damaged,  // the format's mark

@@ -41,7 +41,7 @@ test "an argument with several words is a phrase" with scenarios {
   })
 }
 
-test "a phrase is found in any field, but doesn't cross fields or cards" with scenarios {
+test "a phrase is found in any part, but doesn't cross parts or cards" with scenarios {
   with_store(first_cards, () => {
     expect found("about-war") == ["war"]
     expect found("ng-2020").size == 3
@@ -49,7 +49,7 @@ test "a phrase is found in any field, but doesn't cross fields or cards" with sc
   })
 }
 
-test "the end of a very long field is found and counted, in each field" with scenarios {
+test "the end of a very long part is found and counted, in each part" with scenarios {
   long = List.filled_by(5000, n => "w{n}").join(" ")
   lines = "add long\nsummary: {long} one\ncitation: {long} two\n> {long}\n> three\n"
   with_store(first_cards, () => {

@@ -9,7 +9,7 @@ test "a star stands for every word that begins that way, and for no other" with 
     expect found("war*") == ["b", "a"]
     expect found("war") == ["a"]
     expect found(each("wom-n", "wom*-n*")) == ["d"]  // In a card, a star is punctuation.
-    expect found("2020*-about* a*-n*").is_empty()    // It doesn't stand for the gap between fields.
+    expect found("2020*-about* a*-n*").is_empty()    // It doesn't stand for the gap between parts.
   })
 }
 

@@ -71,20 +71,20 @@ proof fn card_matches(corpus: Corpus, breaks: [Breaks], number: Int, term: Term,
   count_starts(starts, corpus.index.slots, term.phrase, from, citation_at)
   count_starts(starts, corpus.index.slots, term.phrase, citation_at, passage_at)
   count_starts(starts, corpus.index.slots, term.phrase, passage_at, to)
-  field_matches(corpus.index.slots, from, words.of(card.summary), term.phrase)
-  field_matches(corpus.index.slots, citation_at, words.of(card.citation), term.phrase)
-  field_matches(corpus.index.slots, passage_at, words.of(card.passage), term.phrase)
+  part_matches(corpus.index.slots, from, words.of(card.summary), term.phrase)
+  part_matches(corpus.index.slots, citation_at, words.of(card.citation), term.phrase)
+  part_matches(corpus.index.slots, passage_at, words.of(card.passage), term.phrase)
 }
 
-// The empty slot after a field stops a match that starts in it from going any further.
-proof fn field_matches(slots: [Text?], from: Int, field: [Text], phrase: [Pattern]) {
-  require phrase.size > 0, 0 <= from, from + field.size < slots.size
-  require slots[from..from + field.size + 1] == field_slots(field)
+// The empty slot after a part stops a match that starts in it from going any further.
+proof fn part_matches(slots: [Text?], from: Int, part: [Text], phrase: [Pattern]) {
+  require phrase.size > 0, 0 <= from, from + part.size < slots.size
+  require slots[from..from + part.size + 1] == part_slots(part)
 
-  claim times_between(slots, phrase, from, from + field.size + 1) == times_in_field(field, phrase)
+  claim times_between(slots, phrase, from, from + part.size + 1) == times_in_part(part, phrase)
 
-  prove every start in 0..=field.size {
-    index.reads(slots, from + start, phrase) == is_at(field, start, phrase)
+  prove every start in 0..=part.size {
+    index.reads(slots, from + start, phrase) == is_at(part, start, phrase)
   }
 }
 
