@@ -159,13 +159,15 @@ pub spec fn has_card(matches: [Matches], card: Int) -> Bool {
 // needed for a term that's for one part.
 pub fn Spans.find(self, fits: index.Fits, breaks: [Breaks], term: Term) -> List<Matches> {
   claim every corpus: Corpus {
-    if is_taken_from(corpus, self, fits, breaks, term) { lists_matches(result, corpus.cards, term) }
+    if are_inputs_from(corpus, self, fits, breaks, term) {
+      lists_matches(result, corpus.cards, term)
+    }
   }
 
   starts = index.find_phrase(fits, term.phrase)
   matches = @count_by_card(starts, breaks, term.scope)
   prove every corpus: Corpus {
-    if is_taken_from(corpus, self, fits, breaks, term) {
+    if are_inputs_from(corpus, self, fits, breaks, term) {
       lists_matches(matches, corpus.cards, term)
     }
   } by {
@@ -175,7 +177,8 @@ pub fn Spans.find(self, fits: index.Fits, breaks: [Breaks], term: Term) -> List<
   matches
 }
 
-spec fn is_taken_from(
+// All that `find` reads for the term is as the corpus has it.
+spec fn are_inputs_from(
   corpus: Corpus,
   spans: Spans,
   fits: index.Fits,
@@ -183,7 +186,7 @@ spec fn is_taken_from(
   term: Term,
 ) -> Bool {
   spans == corpus.spans
-    and index.is_taken_from(corpus.index, fits, term.phrase)
+    and index.are_fits_from(corpus.index, fits, term.phrase)
     and (term.scope is :whole_card or breaks == corpus.breaks)
 }
 

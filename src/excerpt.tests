@@ -65,7 +65,7 @@ test "any passage's excerpt, without its marks, is a stretch of it" (
 // A model of the rules, for passages whose pieces have none, one or two words.
 table Piece | written: Str | letters: Str {
   dash      | "—"          | ""
-  filler    | "x"          | "x"
+  padding   | "x"          | "x"
   a         | "A,"         | "a"
   ab        | "(ab)"       | "ab"
   b         | "b"          | "b"
@@ -131,8 +131,8 @@ fn expected_excerpt(pieces: [Piece], all_drawn: [Drawn]) -> Text {
 }
 
 test "an excerpt agrees with the model" (drawn_pieces: Pieces, all_drawn: AllDrawn) {
-  // Each filler is repeated, so that many passages are long enough to be cut.
-  pieces = drawn_pieces.flat_map(piece => List.filled(if piece is :filler { 7 } else { 1 }, piece))
+  // Each piece of padding is repeated, so that many passages are long enough to be cut.
+  pieces = drawn_pieces.flat_map(piece => List.filled(if piece is :padding { 7 } else { 1 }, piece))
   counted = all_drawn.map(drawn => Counted {
     term: terms.parse(drawn.phrase.map(typed => typed.text).join(" ")),
     card_count: if drawn.is_rare { 1 } else { 2 },

@@ -285,7 +285,7 @@ pub fn Generation.positions_of(self, phrase: [Pattern]) -> index.Fits {
 
   claim every encoding: Encoding {
     if succeeds and @is_from(encoding) {
-      index.is_taken_from(encoding.corpus.index, result, phrase)
+      index.are_fits_from(encoding.corpus.index, result, phrase)
     }
   }
 

@@ -66,7 +66,7 @@ pub fn find_phrase(fits: Fits, phrase: [Pattern]) -> List<Size> {
 
   // A phrase is found wherever its words are adjacent and in order, and nowhere else.
   claim every index: Index {
-    if is_taken_from(index, fits, phrase) {
+    if are_fits_from(index, fits, phrase) {
       is_rising(result)
         and every start: Size { result.has(start) == reads(index.slots, start, phrase) }
     }
@@ -75,7 +75,7 @@ pub fn find_phrase(fits: Fits, phrase: [Pattern]) -> List<Size> {
   var starts = copy fits.get(phrase[0]) else []
   for offset in 1..phrase.size {
     invariant every index: Index {
-      if is_taken_from(index, fits, phrase) {
+      if are_fits_from(index, fits, phrase) {
         is_rising(starts) and every start: Size {
           starts.has(start) == reads(index.slots, start, phrase[..offset])
         }
@@ -89,7 +89,7 @@ pub fn find_phrase(fits: Fits, phrase: [Pattern]) -> List<Size> {
 }
 
 // `fits` has what `index` has for each word of the phrase.
-pub spec fn is_taken_from(index: Index, fits: Fits, phrase: [Pattern]) -> Bool {
+pub spec fn are_fits_from(index: Index, fits: Fits, phrase: [Pattern]) -> Bool {
   every pattern in phrase { lists_fits(fits.get(pattern) else [], index.slots, pattern) }
 }
 
