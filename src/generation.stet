@@ -251,6 +251,22 @@ fn Generation.card_at(self, location: blocks.Location) -> Card {
     }
   }
 
+  // For a rescue: in a damaged file, the card reads as it was written, or its own block is at
+  // fault.
+  claim every encoding: Encoding, contents: List<u8> {
+    if @is_damaged_from(encoding, contents) {
+      every at, entry in encoding.card_entries {
+        if entry.location == location {
+          if succeeds {
+            encoding.corpus.cards.get(at) == result
+          } else {
+            blocks.is_unreadable(contents, location)
+          }
+        }
+      }
+    }
+  }
+
   @reader.get<Card>(location)
 }
 

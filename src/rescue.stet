@@ -89,7 +89,7 @@ pub fn Generation.rescue(self) -> Rescue {
         }
       }
 
-      card = @whole_card_at(entry.location) catch _ {
+      card = @card_at(entry.location) catch _ {
         losses.push(:card(entry.key))
         continue
       }
@@ -99,22 +99,4 @@ pub fn Generation.rescue(self) -> Rescue {
   }
 
   Rescue { cards: whole, losses, published_count: @root.spans.card_count() }
-}
-
-fn Generation.whole_card_at(self, location: blocks.Location) -> Card {
-  claim every encoding: Encoding, contents: List<u8> {
-    if @is_damaged_from(encoding, contents) {
-      every at, entry in encoding.card_entries {
-        if entry.location == location {
-          if succeeds {
-            encoding.corpus.cards.get(at) == result
-          } else {
-            blocks.is_unreadable(contents, location)
-          }
-        }
-      }
-    }
-  }
-
-  @reader.get<Card>(location)
 }
