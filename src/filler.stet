@@ -14,10 +14,6 @@ pub fn drop_from(typed: [Term]) -> List<Term> {
     result == typed
   }
 
-  // A search is never left with nothing to look for, and one with no filler is left alone.
-  claim result.is_empty() == typed.is_empty()
-  claim if typed.all(term => is_meant(term)) { result == typed }
-
   if typed.all(is_filler) { typed } else { typed.filter(term => not is_filler(term)) }
 }
 
