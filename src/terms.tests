@@ -66,7 +66,7 @@ test "any other colon is punctuation" {
 }
 
 test "a term needs a word" {
-  text = each("", " ", "?", "\u{301}", "summary:", "CITATION: ", "passage::")
+  text = each("", " ", "?", "—", "&", "\u{301}", "summary:", "CITATION: ", "passage::")
   expect parse(text) fails BadTerm { text, problem: :no_words }
 }
 

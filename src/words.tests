@@ -19,6 +19,12 @@ test "text that's pasted from a PDF has its plain words" {
     == ["financial", "deterrence", "co2", "crisis"]
 }
 
+test "brackets and line breaks split a word, and the ʻ of Hawaiʻi is a letter" {
+  expect split("[N]uclear deter[s]") == ["n", "uclear", "deter", "s"]
+  expect split("prolif{each("", "-", "\u{ad}")}\neration") == ["prolif", "eration"]
+  expect split("Hawaiʻi") == ["hawaiʻi"]
+}
+
 test "other scripts have words too" {
   expect split("МИР हिन्दी Straße") == ["мир", "हिन्दी", "strasse"]
 }
