@@ -31,38 +31,29 @@
   and it isn't searched.
 - A card needs all three of its parts. A line's spaces at either end are dropped, and a control
   character other than a tab is refused.
-- Adding an id that's taken, or replacing or deleting one that isn't there, is refused. Ids are checked
-  at the `publish`, against the newest generation. If two coaches replace one card, the later wins.
-- `edit` stops at its first mistake. What it published before that stays published.
-- A store whose `generation` is a link to a file inside its folder can still be read, though it can't
-  be published to.
+- Whether an id is taken is checked at the `publish`, against the newest generation. If two coaches
+  replace one card, the later wins.
 - A `publish` with no changes still makes a generation, which repairs damage to the words and their
   positions. It can't repair a card, the list of cards, or the table of contents at the file's end.
-- An input with no changes and no `publish` does nothing, and succeeds.
 - If the disk fails during a publish, `edit` says that the generation may not have been published.
   After that or a kill, `status` shows whether it was. `status` and `check` first make sure that a
   power cut can't undo the generation that they name, and fail if the disk won't sync. Other commands
   may see a generation just before it's safe.
-- No old generation is kept. A file that a killed publish left is removed by the next command that
-  reads the store or publishes to it.
-- A word is a run of letters and digits, so `China's` is `china` and `s`, and `cap-and-trade` is a
-  phrase. Nothing is stemmed, or left out of a card. Text without spaces, such as Chinese, splits only
-  at punctuation.
+- A file that a killed publish left is removed by the next command that reads the store or publishes
+  to it.
 - Only the ASCII full stop and comma are ever skipped, but between letters or digits of any script. A
   one-letter word is one character once it's respelled, so `Æ.U.` is `ae u`, and a Korean syllable or a
   letter with a vowel mark isn't one. Letters may follow a comma's three digits: `1,000km` is `1000km`.
-- A phrase may span punctuation and a passage's lines, but not two parts of a card. Matches that
-  overlap each count.
+- A phrase may span punctuation and a passage's lines. Matches that overlap each count.
 - A `*` is judged after the spellings are applied. So `½*` and `ŀ*` are refused, as `1/2 *` and `l·*`
   are. So are `war**` and `U.S.*`, whose last full stop isn't skipped. Punctuation may follow a star, as
   in `econom*-growth`.
-- A label counts only at the very start of a term, and only once: `summary:citation:x` looks for the
-  phrase "citation x" in summaries.
-- A phrase is scored as one term, by how many cards have the whole phrase. Equal scores are in order of
-  id, by ASCII code. Scores are compared before they're rounded for printing.
+- A term has only one label, with nothing before it, not even a space. So `summary:citation:x` looks
+  for the phrase "citation x" in summaries.
+- Scores are compared before they're rounded for printing, and in a tie, ids are compared by ASCII code.
 - A `--not` term that starts with a dash has to be joined to it, as in `--not=-ism`.
-- An excerpt's pieces end only at ASCII spaces, tabs and line breaks. A no-break space, or any other
-  that Unicode has, stays inside its piece as written. A `**` or `...` in a passage isn't escaped.
+- In an excerpt, a no-break space, or any other outside ASCII, stays inside its piece as written. A `**`
+  or `...` in a passage isn't escaped.
 - A store in a format that the program doesn't know is refused by every command, even a rescue. One
   from an earlier version is called damaged, like any other, if its table of contents is.
 - A rescue treats a card that the disk won't read as a damaged one. It names what's lost before it

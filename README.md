@@ -199,8 +199,8 @@ cards export evidence > exported.txt && cards edit backup exported.txt
 published generation 1: 2 cards
 ```
 
-Don't join the two with a pipe. `edit` does nothing with an empty input, and succeeds, so a failed export
-would exit with 0 and make no backup.
+Don't join the two with a pipe. If its input has no changes and no `publish`, `edit` does nothing and
+succeeds, so after a failed export the pipe would exit with 0 and make no backup.
 
 ### Upgrading a store from an earlier version
 
