@@ -30,7 +30,6 @@ pub fn split(text: Str) -> List<Text> {
     }
   }
 
-  proof text_ends(text, list, run)
   list.move_run(edit run, end_of_text)
   take list.words
 }

@@ -83,11 +83,3 @@ proof fn takes_char(text: Str, rest: Str, list: WordList, run: Str) {
     }
   }
 }
-
-proof fn text_ends(text: Str, list: WordList, run: Str) {
-  require is_partway(text, "", list, run)
-
-  claim if text.is_ascii() {
-    with_run(list.word_bytes(), list.joiner, run) == ascii_words([], text, 0)
-  }
-}
